@@ -1,0 +1,141 @@
+// One change to a record's fields, and how its values convert in each direction.
+import ./records { Value, Values }
+
+pub type Separator = Text where it.size > 0
+
+type Rule =
+  | rename
+  | split(Separator)
+  | merge(Separator)
+  | add(Value?)
+  | drop(Value?)
+  | custom(Conversions)
+
+data Conversions { forward: fn(Values) -> Values?, backward: fn(Values) -> Values? }
+
+pub type Change {
+  pub readonly old_fields: List<Text>,
+  pub readonly new_fields: List<Text>,
+  // Whether the old form can hold everything that the new form can.
+  pub readonly is_reversible: Bool,
+  rule: Rule,
+}
+
+pub fn Change.rename(from: Str, to: Str) -> Change {
+  Change { old_fields: [from], new_fields: [to], is_reversible: true, rule: :rename }
+}
+
+// Cuts a text at each separator. The last field takes the rest, and fields beyond the last part get
+// no value. It isn't reversible, since new code can put a separator inside a part.
+pub fn Change.split(from: Str, into: List<Text>, separator: Separator) -> Change {
+  require into.size > 0
+
+  Change { old_fields: [from], new_fields: into, is_reversible: false, rule: :split(separator) }
+}
+
+// Joins the texts that are present, with the separator between them.
+pub fn Change.merge(from: List<Text>, into: Str, separator: Separator) -> Change {
+  require from.size > 0
+
+  Change { old_fields: from, new_fields: [into], is_reversible: true, rule: :merge(separator) }
+}
+
+// Adds a field. Records that are stored already, or that old code creates, get `initial`.
+pub fn Change.add(field: Str, initial: Value? = none) -> Change {
+  Change { old_fields: [], new_fields: [field], is_reversible: false, rule: :add(initial) }
+}
+
+// Removes a field. Old code sees `filler` in the records that new code creates.
+pub fn Change.drop(field: Str, filler: Value? = none) -> Change {
+  Change { old_fields: [field], new_fields: [], is_reversible: true, rule: :drop(filler) }
+}
+
+// Replaces one field by another, with the caller's conversions. Each returns none for a value that
+// it can't convert. A missing field stays missing.
+pub fn Change.convert(
+  from: Str,
+  to: Str,
+  take forward: fn(Value) -> Value?,
+  take backward: fn(Value) -> Value?,
+  is_reversible: Bool = false,
+) -> Change {
+  Change.custom([from], [to], convert_one(_, forward), convert_one(_, backward), is_reversible)
+}
+
+// Replaces any fields by any others. Each conversion is given an item for each field of one form.
+// It returns an item for each field of the other, or none if it can't convert them.
+pub fn Change.custom(
+  from: List<Text>,
+  to: List<Text>,
+  take forward: fn(Values) -> Values?,
+  take backward: fn(Values) -> Values?,
+  is_reversible: Bool = false,
+) -> Change {
+  rule = Rule.custom(Conversions { forward, backward })
+  Change { old_fields: from, new_fields: to, is_reversible, rule }
+}
+
+// Returns the new form's values for those of the old form, or none if there are none for them.
+internal fn Change.forward(self, values: Values) -> Values? {
+  converted: Values? = match @rule {
+    :rename => values
+    :split(separator) => split_value(values[0], separator, @new_fields.size)
+    :merge(separator) => join_values(values, separator)
+    :add(initial) => [initial]
+    :drop(_) => []
+    :custom(conversions) => conversions.forward(values)
+  }
+
+  one_for_each(try converted, @new_fields)
+}
+
+internal fn Change.backward(self, values: Values) -> Values? {
+  converted: Values? = match @rule {
+    :rename => values
+    :split(separator) => join_values(values, separator)
+    :merge(separator) => split_value(values[0], separator, @old_fields.size)
+    :add(_) => []
+    :drop(filler) => [filler]
+    :custom(conversions) => conversions.backward(values)
+  }
+
+  one_for_each(try converted, @old_fields)
+}
+
+fn one_for_each(take values: Values, fields: [Text]) -> Values {
+  if values.size != fields.size { panic("a conversion has to return one item for each field") }
+  values
+}
+
+fn split_value(value: Value?, separator: Str, count: Size) -> Values? {
+  var parts = Values()
+  if value is some(whole) {
+    :text(text) = whole else return none
+    pieces = text.split_text(separator)
+    last = min(pieces.size, count) - 1
+    for piece in pieces[..last] { parts.push(:text(piece)) }
+    parts.push(:text(pieces[last..].join(separator)))
+  }
+
+  parts.grow_to(count, none)
+  parts
+}
+
+fn join_values(values: Values, separator: Str) -> Values? {
+  var parts = List<Str>()
+  for value in values {
+    match value {
+      none => {}
+      some(:text(part)) => parts.push(part)
+      some(_) => return none
+    }
+  }
+
+  joined: Value? = if parts.is_empty() { none } else { :text(parts.join(separator)) }
+  [joined]
+}
+
+fn convert_one(values: Values, take convert: fn(Value) -> Value?) -> Values? {
+  value = values[0] else return values
+  [try convert(value)]
+}
