@@ -4,11 +4,16 @@
 pub module
 
 import ./changes
+import ./phases
+import ./plans
 import ./records
-
-pub type Separator = changes.Separator
 
 pub type Value = records.Value
 pub type Values = records.Values
 pub type Record = records.Record
 pub type Change = changes.Change
+pub type Separator = changes.Separator
+pub type Form = phases.Form
+pub type Phase = phases.Phase
+pub type Plan = plans.Plan
+pub type PlanError = plans.PlanError
