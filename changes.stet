@@ -1,5 +1,6 @@
 // One change to a record's fields, and how its values convert in each direction.
-import ./records { Value, Values }
+import ./phases { Form }
+import ./records { Record, Value, Values, has_any_value, values_of }
 
 pub type Separator = Text where it.size > 0
 
@@ -75,8 +76,45 @@ pub fn Change.custom(
   Change { old_fields: from, new_fields: to, is_reversible, rule }
 }
 
+internal fn Change.fields(self, form: Form) -> [Text] {
+  if form == :old_form { @old_fields } else { @new_fields }
+}
+
+// Whether a stored record says the same thing in both forms. Records carry no version mark, so this
+// is how a converted one is told from one whose new form is missing or stale.
+internal fn Change.is_converted(self, stored: Record) -> Bool {
+  @agree(values_of(stored, @old_fields), values_of(stored, @new_fields))
+}
+
+// A change that isn't reversible lets the new form hold more, as long as the old form is what it
+// converts back to. A new form with no values doesn't count for that, since it may never have been
+// written.
+fn Change.agree(self, old_values: Values, new_values: Values) -> Bool {
+  @forward(old_values) == new_values
+    or (not @is_reversible and has_any_value(new_values) and @backward(new_values) == old_values)
+}
+
+// Returns the other form's values for a record that's being written in `form`, or none if no values
+// would agree with it. Those that are stored already are kept if they still agree, because they may
+// hold something that converting again would lose.
+internal fn Change.counterpart(self, form: Form, record: Record, replacing: Record?) -> Values? {
+  values = values_of(record, @fields(form))
+  if replacing is some(stored) {
+    kept = values_of(stored, @fields(form.other()))
+    if @agree_from(form, values, kept) { return kept }
+  }
+
+  if form == :old_form { return @forward(values) }
+  old_values = try @backward(values)
+  if @agree(old_values, values) { old_values } else { none }
+}
+
+fn Change.agree_from(self, form: Form, values: Values, others: Values) -> Bool {
+  if form == :old_form { @agree(values, others) } else { @agree(others, values) }
+}
+
 // Returns the new form's values for those of the old form, or none if there are none for them.
-internal fn Change.forward(self, values: Values) -> Values? {
+fn Change.forward(self, values: Values) -> Values? {
   converted: Values? = match @rule {
     :rename => values
     :split(separator) => split_value(values[0], separator, @new_fields.size)
@@ -89,7 +127,7 @@ internal fn Change.forward(self, values: Values) -> Values? {
   one_for_each(try converted, @new_fields)
 }
 
-internal fn Change.backward(self, values: Values) -> Values? {
+fn Change.backward(self, values: Values) -> Values? {
   converted: Values? = match @rule {
     :rename => values
     :split(separator) => join_values(values, separator)

@@ -17,3 +17,4 @@ pub type Form = phases.Form
 pub type Phase = phases.Phase
 pub type Plan = plans.Plan
 pub type PlanError = plans.PlanError
+pub type RecordError = plans.RecordError

@@ -1,6 +1,9 @@
 // A plan is a list of changes that fit the record, and that don't get in each other's way.
+part adapters
+
 import ./changes { Change }
 import ./phases { Form, Phase }
+import ./records { Record, put_values }
 
 pub type Plan { pub readonly changes: List<Change>, old_fields: Set<Text>, new_fields: Set<Text> }
 

@@ -8,3 +8,14 @@ pub type Record = Map<Text, Value>
 
 // The values of some fields, in the order that those were named. A missing field is none.
 pub type Values = List<Value?>
+
+pub fn values_of(record: Record, fields: [Text]) -> Values { fields.map(name => record.get(name)) }
+
+// Gives each field its value. None of the fields may be in the record yet.
+pub fn put_values(edit record: Record, fields: [Text], values: Values) {
+  for at, name in fields {
+    if values[at] is some(value) { record[name] = value }
+  }
+}
+
+pub fn has_any_value(values: Values) -> Bool { values.any(value => value is not none) }

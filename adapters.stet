@@ -1,0 +1,57 @@
+// The reading and writing transformations. Code works with records in the form that its phase
+// reads, and these convert them to and from what's stored.
+part of plans
+
+// The cases name fields and never hold their values, so they're safe to log.
+pub type RecordError = unexpected_field(Text) | unconvertible(List<Text>) | unconverted(List<Text>)
+
+pub RecordError is Shown {
+  fn text(self) -> Text {
+    match self {
+      :unexpected_field(name) => "code in this phase doesn't use the field {name}"
+      :unconvertible(names) => "the other form can't hold what's in {names.join(", ")}"
+      :unconverted(names) => "the old and new forms disagree in {names.join(", ")}"
+    }
+  }
+}
+
+// Returns a stored record as code in this phase should see it. Once reads have switched, it refuses
+// an unconverted record, whose new fields would be missing or stale.
+pub fn Plan.read(self, phase: Phase, stored: Record) -> Record fails RecordError {
+  if phase.reads == :new_form and @has_old_fields(stored) {
+    for change in @changes {
+      if not change.is_converted(stored) {
+        fail :unconverted(change.old_fields + change.new_fields)
+      }
+    }
+  }
+
+  @in_form(phase.reads, stored)
+}
+
+// Returns the whole record to store. `replacing` is what's stored now, or none for a new record.
+pub fn Plan.write(self, phase: Phase, record: Record, replacing: Record?) -> Record
+    fails RecordError {
+  form = phase.reads
+  for name, _ in record {
+    if @has_field(form.other(), name) { fail :unexpected_field(name) }
+  }
+
+  var stored = copy record
+  if not phase.writes_both { return stored }
+  for change in @changes {
+    values =
+      change.counterpart(form, record, replacing) else fail :unconvertible(change.fields(form))
+    put_values(edit stored, change.fields(form.other()), values)
+  }
+
+  stored
+}
+
+fn Plan.in_form(self, form: Form, stored: Record) -> Record {
+  stored.filter((name, _) => not @has_field(form.other(), name))
+}
+
+fn Plan.has_old_fields(self, stored: Record) -> Bool {
+  stored.any((name, _) => @has_field(:old_form, name))
+}
