@@ -3,7 +3,11 @@
 part of plans
 
 // The cases name fields and never hold their values, so they're safe to log.
-pub type RecordError = unexpected_field(Text) | unconvertible(List<Text>) | unconverted(List<Text>)
+pub type RecordError =
+  | unexpected_field(Text)
+  | unconvertible(List<Text>)
+  | unconverted(List<Text>)
+  | only_in_new_form(List<Text>)
 
 pub RecordError is Shown {
   fn text(self) -> Text {
@@ -11,6 +15,7 @@ pub RecordError is Shown {
       :unexpected_field(name) => "code in this phase doesn't use the field {name}"
       :unconvertible(names) => "the other form can't hold what's in {names.join(", ")}"
       :unconverted(names) => "the old and new forms disagree in {names.join(", ")}"
+      :only_in_new_form(names) => "converting would erase the only copy of {names.join(", ")}"
     }
   }
 }
@@ -46,6 +51,32 @@ pub fn Plan.write(self, phase: Phase, record: Record, replacing: Record?) -> Rec
   }
 
   stored
+}
+
+// The job to run over the stored records. It converts one during backfill, and strips its old form
+// during remove_old. Returns the record to store in its place, or none if there's nothing to do.
+pub fn Plan.migrate(self, phase: Phase, stored: Record) -> Record? fails RecordError {
+  if phase == :backfill { return @backfill(stored) }
+  if phase == :remove_old and @has_old_fields(stored) { return @read(phase, stored) }
+  none
+}
+
+fn Plan.backfill(self, stored: Record) -> Record? fails RecordError {
+  if @is_converted(stored) { return none }
+
+  // A backfill that runs late may meet a record whose old form is gone. Converting from that would
+  // blank the new one.
+  for change in @changes {
+    if change.has_only_new_form(stored) and not change.is_converted(stored) {
+      fail :only_in_new_form(change.new_fields)
+    }
+  }
+
+  @write(:backfill, @in_form(:old_form, stored), replacing: stored)
+}
+
+fn Plan.is_converted(self, stored: Record) -> Bool {
+  @changes.all(change => change.is_converted(stored))
 }
 
 fn Plan.in_form(self, form: Form, stored: Record) -> Record {

@@ -86,6 +86,11 @@ internal fn Change.is_converted(self, stored: Record) -> Bool {
   @agree(values_of(stored, @old_fields), values_of(stored, @new_fields))
 }
 
+internal fn Change.has_only_new_form(self, stored: Record) -> Bool {
+  has_any_value(values_of(stored, @new_fields))
+    and not has_any_value(values_of(stored, @old_fields))
+}
+
 // A change that isn't reversible lets the new form hold more, as long as the old form is what it
 // converts back to. A new form with no values doesn't count for that, since it may never have been
 // written.
