@@ -18,3 +18,6 @@ pub type Phase = phases.Phase
 pub type Plan = plans.Plan
 pub type PlanError = plans.PlanError
 pub type RecordError = plans.RecordError
+pub type Counts = phases.Counts
+pub type Decision = phases.Decision
+pub type Reason = phases.Reason

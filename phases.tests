@@ -9,3 +9,69 @@ test "the phases add, write both, convert, switch and remove, in that order" {
   expect names.join(" ")
     == "add_new write_both backfill switch_reads stop_old_writes remove_old finished"
 }
+
+fn decide(counts: Counts) -> Decision { counts.phase.check_advance([counts.phase], counts) }
+
+test "reads switch only when the last record is converted" {
+  expect decide(Counts { phase: :backfill, total: 900, unconverted: 1, both_forms: 899 })
+    == :wait(:unconverted_records(1))
+  expect decide(Counts { phase: :backfill, total: 900, unconvertible: 1, both_forms: 899 })
+    == :wait(:unconvertible_records(1))
+  expect decide(Counts { phase: :backfill, total: 900, both_forms: 900 }) == :advance(:switch_reads)
+}
+
+test "an unconverted record holds up every later phase too" {
+  phase = each(Phase.switch_reads, Phase.stop_old_writes, Phase.remove_old)
+  expect decide(Counts { phase, total: 1, unconverted: 1 }) == :wait(:unconverted_records(1))
+}
+
+test "double writing waits for bad values to be corrected, but not for conversion" {
+  expect decide(Counts { phase: :add_new, total: 9, unconvertible: 2, unconverted: 7 })
+    == :wait(:unconvertible_records(2))
+  expect decide(Counts { phase: :add_new, total: 9, unconverted: 9 }) == :advance(:write_both)
+}
+
+test "the plan finishes when no record has old fields" {
+  expect decide(Counts { phase: :remove_old, total: 9, both_forms: 4, new_only: 5 })
+    == :wait(:old_fields_remain(4))
+  expect decide(Counts { phase: :remove_old, total: 9, new_only: 9 }) == :advance(:finished)
+  expect decide(Counts { phase: :finished, total: 9, new_only: 9 }) == :wait(:already_finished)
+}
+
+test "counts that are missing, partial, doubled or from another phase prove nothing" {
+  expect Phase.backfill.check_advance([:backfill]) == :wait(:needs_counts)
+  counted = each(0, 8, 10)
+  expect decide(Counts { phase: :backfill, total: 9, both_forms: counted })
+    == :wait(:miscounted(counted, 9))
+  expect Phase.backfill.check_advance([:backfill], Counts { phase: :add_new, total: 0 })
+    == :wait(:counted_in_other_phase(:add_new))
+}
+
+test "two steps need no counts" {
+  expect Phase.original.check_advance([:original]) == :advance(:add_new)
+  expect Phase.write_both.check_advance([:write_both]) == :advance(:backfill)
+}
+
+test "a copy that lags behind holds up the next phase" {
+  expect Phase.write_both.check_advance([:write_both, :add_new])
+    == :wait(:copy_in_other_phase(:add_new))
+}
+
+test "an empty store may advance, even with the service stopped" {
+  expect Phase.backfill.check_advance([], Counts { phase: :backfill, total: 0 })
+    == :advance(:switch_reads)
+}
+
+test "the largest counts don't overflow" {
+  most = 1 << 56
+  counts = Counts {
+    phase: :backfill,
+    total: most,
+    unconvertible: most,
+    unconverted: most,
+    both_forms: most,
+    new_only: most,
+  }
+
+  expect decide(counts) == :wait(:miscounted(4 * most, most))
+}

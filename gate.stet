@@ -1,0 +1,68 @@
+// Decides from the caller's record counts whether the next phase may be deployed.
+part of phases
+
+pub data Counts {
+  phase: Phase,  // The phase that every copy of the service was running when the count began.
+  total: Size,  // How many records the store holds. It shows whether a scan stopped short.
+  unconvertible: Size = 0,  // Unconverted, with values that someone has to correct first.
+  unconverted: Size = 0,  // The new form is missing or stale, and can be worked out.
+  both_forms: Size = 0,  // Converted, and still has old fields.
+  new_only: Size = 0,  // Converted, and has no old fields.
+}
+
+pub type Decision = advance(Phase) | wait(Reason)
+
+pub type Reason =
+  | already_finished
+  | copy_in_other_phase(Phase)
+  | needs_counts
+  | counted_in_other_phase(Phase)
+  | miscounted(counted: Int, total: Int)
+  | unconvertible_records(Int)
+  | unconverted_records(Int)
+  | old_fields_remain(Int)
+
+pub Reason is Shown {
+  fn text(self) -> Text {
+    match self {
+      :already_finished => "the plan is finished"
+      :copy_in_other_phase(phase) => "a copy of the service is running {phase.name}"
+      :needs_counts => "the records have to be counted first"
+      :counted_in_other_phase(phase) => "the counts are from {phase.name}, so count again"
+      :miscounted(counted, total) => "the counts add up to {counted}, but the total is {total}"
+      :unconvertible_records(count) => "{count.with_noun("record", "records")} can't be converted"
+      :unconverted_records(count) => "{count.with_noun("record", "records")} left to convert"
+      :old_fields_remain(count) => "{count.with_noun("record", "records")} left with old fields"
+    }
+  }
+}
+
+// Says whether to go on from this phase. `running` has the phase of each live copy of the service,
+// including its background jobs. Counts are only needed where the answer depends on them.
+pub fn Phase.check_advance(self, running: [Phase], counts: Counts? = none) -> Decision {
+  next = @next() else return :wait(:already_finished)
+
+  // Only neighbors can read each other's records, so no copy may be left two phases behind.
+  for other in running {
+    if other != self { return :wait(:copy_in_other_phase(other)) }
+  }
+
+  // Writing both forms refuses a record that can't be converted, so those have to be corrected
+  // before they'd fail a user's save.
+  if next == :write_both or next.reads == :new_form {
+    taken = counts else return :wait(:needs_counts)
+    if taken.objection(self, next) is some(reason) { return :wait(reason) }
+  }
+
+  :advance(next)
+}
+
+fn Counts.objection(self, phase: Phase, next: Phase) -> Reason? {
+  counted = @unconvertible + @unconverted + @both_forms + @new_only
+  if @phase != phase { return :counted_in_other_phase(@phase) }
+  if counted != @total { return :miscounted(counted, @total) }
+  if @unconvertible > 0 { return :unconvertible_records(@unconvertible) }
+  if next.reads == :new_form and @unconverted > 0 { return :unconverted_records(@unconverted) }
+  if next == :finished and @both_forms > 0 { return :old_fields_remain(@both_forms) }
+  none
+}
