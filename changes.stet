@@ -86,6 +86,10 @@ internal fn Change.is_converted(self, stored: Record) -> Bool {
   @agree(values_of(stored, @old_fields), values_of(stored, @new_fields))
 }
 
+internal fn Change.is_convertible(self, stored: Record) -> Bool {
+  @forward(values_of(stored, @old_fields)) is not none
+}
+
 internal fn Change.has_only_new_form(self, stored: Record) -> Bool {
   has_any_value(values_of(stored, @new_fields))
     and not has_any_value(values_of(stored, @old_fields))

@@ -21,3 +21,4 @@ pub type RecordError = plans.RecordError
 pub type Counts = phases.Counts
 pub type Decision = phases.Decision
 pub type Reason = phases.Reason
+pub type RecordState = plans.RecordState

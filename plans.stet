@@ -1,8 +1,8 @@
 // A plan is a list of changes that fit the record, and that don't get in each other's way.
-part adapters
+part adapters, counting
 
 import ./changes { Change }
-import ./phases { Form, Phase }
+import ./phases { Counts, Form, Phase }
 import ./records { Record, put_values }
 
 pub type Plan { pub readonly changes: List<Change>, old_fields: Set<Text>, new_fields: Set<Text> }
