@@ -35,7 +35,7 @@ pub fn Plan.read(self, phase: Phase, stored: Record) -> Record fails RecordError
 }
 
 // Returns the whole record to store. `replacing` is what's stored now, or none for a new record.
-pub fn Plan.write(self, phase: Phase, record: Record, replacing: Record?) -> Record
+pub fn Plan.write(self, phase: Phase, record: Record, replacing: read Record?) -> Record
     fails RecordError {
   form = phase.reads
   for name, _ in record {

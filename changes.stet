@@ -106,7 +106,12 @@ fn Change.agree(self, old_values: Values, new_values: Values) -> Bool {
 // Returns the other form's values for a record that's being written in `form`, or none if no values
 // would agree with it. Those that are stored already are kept if they still agree, because they may
 // hold something that converting again would lose.
-internal fn Change.counterpart(self, form: Form, record: Record, replacing: Record?) -> Values? {
+internal fn Change.counterpart(
+  self,
+  form: Form,
+  record: Record,
+  replacing: read Record?,
+) -> Values? {
   values = values_of(record, @fields(form))
   if replacing is some(stored) {
     kept = values_of(stored, @fields(form.other()))
@@ -125,7 +130,7 @@ fn Change.agree_from(self, form: Form, values: Values, others: Values) -> Bool {
 // Returns the new form's values for those of the old form, or none if there are none for them.
 fn Change.forward(self, values: Values) -> Values? {
   converted: Values? = match @rule {
-    :rename => values
+    :rename => copy values
     :split(separator) => split_value(values[0], separator, @new_fields.size)
     :merge(separator) => join_values(values, separator)
     :add(initial) => [initial]
@@ -138,7 +143,7 @@ fn Change.forward(self, values: Values) -> Values? {
 
 fn Change.backward(self, values: Values) -> Values? {
   converted: Values? = match @rule {
-    :rename => values
+    :rename => copy values
     :split(separator) => join_values(values, separator)
     :merge(separator) => split_value(values[0], separator, @old_fields.size)
     :add(_) => []

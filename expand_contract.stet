@@ -22,3 +22,4 @@ pub type Counts = phases.Counts
 pub type Decision = phases.Decision
 pub type Reason = phases.Reason
 pub type RecordState = plans.RecordState
+pub type Step = plans.Step

@@ -1,0 +1,45 @@
+// The plan in words, for whoever carries it out.
+part of plans
+
+pub data Step { phase: Phase, instruction: Text, is_point_of_no_return: Bool }
+
+// One step for each phase, in order.
+pub fn Plan.steps(self) -> List<Step> {
+  Phase.all.map(phase => Step {
+    phase,
+    instruction: @instruction(phase),
+    is_point_of_no_return: phase == @point_of_no_return(),
+  })
+}
+
+pub Plan is Shown {
+  fn text(self) -> Text {
+    var lines = List<Text>()
+    for step in @steps() {
+      if step.is_point_of_no_return { lines.push("--- From here on, going back loses data. ---") }
+      lines.push("{step.phase.name}: {step.instruction}")
+    }
+
+    lines.join("\n")
+  }
+}
+
+fn Plan.instruction(self, phase: Phase) -> Text {
+  old_form = in_words("old", @old_fields)
+  new_form = in_words("new", @new_fields)
+  match phase {
+    :original => "Read and write the {old_form}."
+    :add_new => "Make room for the {new_form}, and correct any records that can't be converted."
+    :write_both => "Write both forms, and keep reading the old one."
+    :backfill => "Migrate every stored record, until none is unconverted."
+    :switch_reads => "Read the new form, and keep writing both."
+    :stop_old_writes => "Write only the new form."
+    :remove_old => "Migrate every stored record, until none has old fields."
+    :finished => "Drop the {old_form} from the schema."
+  }
+}
+
+fn in_words(age: Str, fields: Set<Text>) -> Text {
+  names = if fields.is_empty() { "no fields" } else { fields.keys().join(", ") }
+  "{age} form ({names})"
+}
