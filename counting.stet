@@ -5,6 +5,8 @@ part of plans
 pub type RecordState = unconvertible | unconverted | both_forms | new_only
 
 pub fn Plan.state_of(self, phase: Phase, stored: Record) -> RecordState {
+  claim (result is :both_forms | :new_only) == @is_ready(phase, stored)
+
   has_old_fields = @has_old_fields(stored)
 
   // Once reads have switched, a record with no old fields has nothing left to agree with.
@@ -33,7 +35,18 @@ pub fn Plan.tally(self, edit counts: Counts, stored: Record) {
 
 // Counts a whole store.
 pub fn Plan.count(self, phase: Phase, store: [Record]) -> Counts {
+  claim result.phase == phase and result.total == store.size
+  claim result.unconvertible + result.unconverted + result.both_forms + result.new_only
+    == store.size
+  claim (result.unconvertible + result.unconverted == 0)
+    == every stored in store { @is_ready(phase, stored) }
+
   var counts = Counts { phase, total: store.size }
   for stored in store { @tally(edit counts, stored) }
   counts
+}
+
+pub spec fn Plan.is_ready(self, phase: Phase, stored: Record) -> Bool {
+  (phase.reads == :new_form and not @has_old_fields(stored))
+    or every change in @changes { change.is_converted(stored) }
 }

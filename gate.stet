@@ -40,6 +40,25 @@ pub Reason is Shown {
 // Says whether to go on from this phase. `running` has the phase of each live copy of the service,
 // including its background jobs. Counts are only needed where the answer depends on them.
 pub fn Phase.check_advance(self, running: [Phase], counts: Counts? = none) -> Decision {
+  claim if result is :advance(to) {
+    Int(to) == Int(self) + 1 and every other in running { other == self }
+  }
+
+  // Reads don't switch, and nothing later happens, until every record is counted as converted.
+  claim if result is :advance(_) and Int(self) >= Int(Phase.backfill) {
+    counts is some(given) and given.show_all_converted(self)
+  }
+
+  claim if result is :advance(:finished) { counts is some(given) and given.both_forms == 0 }
+
+  // A store that's ready is never held up.
+  claim if counts is some(given) and given.show_all_converted(self) and self != :finished {
+    if (every other in running { other == self })
+        and (self != :remove_old or given.both_forms == 0) {
+      result is :advance(_)
+    }
+  }
+
   next = @next() else return :wait(:already_finished)
 
   // Only neighbors can read each other's records, so no copy may be left two phases behind.
@@ -65,4 +84,11 @@ fn Counts.objection(self, phase: Phase, next: Phase) -> Reason? {
   if next.reads == :new_form and @unconverted > 0 { return :unconverted_records(@unconverted) }
   if next == :finished and @both_forms > 0 { return :old_fields_remain(@both_forms) }
   none
+}
+
+pub spec fn Counts.show_all_converted(self, phase: Phase) -> Bool {
+  @phase == phase
+    and @unconvertible == 0
+    and @unconverted == 0
+    and @both_forms + @new_only == @total
 }
