@@ -23,6 +23,14 @@ pub RecordError is Shown {
 // Returns a stored record as code in this phase should see it. Once reads have switched, it refuses
 // an unconverted record, whose new fields would be missing or stale.
 pub fn Plan.read(self, phase: Phase, stored: Record) -> Record fails RecordError {
+  claim succeeds == (phase.reads == :old_form or @is_ready(phase, stored))
+  claim if succeeds {
+    every name: Text {
+      result.get(name)
+        == if @has_field(phase.reads.other(), name) { none } else { stored.get(name) }
+    }
+  }
+
   if phase.reads == :new_form and @has_old_fields(stored) {
     for change in @changes {
       if not change.is_converted(stored) {
@@ -37,6 +45,21 @@ pub fn Plan.read(self, phase: Phase, stored: Record) -> Record fails RecordError
 // Returns the whole record to store. `replacing` is what's stored now, or none for a new record.
 pub fn Plan.write(self, phase: Phase, record: Record, replacing: read Record?) -> Record
     fails RecordError {
+  claim if succeeds {
+    every name: Text {
+      if @has_field(phase.reads.other(), name) {
+        not record.has(name)
+      } else {
+        result.get(name) == record.get(name)
+      }
+    }
+  }
+
+  claim if succeeds and not phase.writes_both { identical(result, record) }
+  claim if succeeds and phase.writes_both {
+    every change in @changes { holds_both(change, phase.reads, record, replacing, result) }
+  }
+
   form = phase.reads
   for name, _ in record {
     if @has_field(form.other(), name) { fail :unexpected_field(name) }
@@ -44,7 +67,17 @@ pub fn Plan.write(self, phase: Phase, record: Record, replacing: read Record?) -
 
   var stored = copy record
   if not phase.writes_both { return stored }
-  for change in @changes {
+  for at, change in @changes {
+    invariant every name: Text {
+      @has_field(form.other(), name) or stored.get(name) == record.get(name)
+    }
+
+    invariant every i in at..@changes.size {
+      every name in @changes[i].fields(form.other()) { not stored.has(name) }
+    }
+
+    invariant every i in 0..at { holds_both(@changes[i], form, record, replacing, stored) }
+
     values =
       change.counterpart(form, record, replacing) else fail :unconvertible(change.fields(form))
     put_values(edit stored, change.fields(form.other()), values)
@@ -85,4 +118,15 @@ fn Plan.in_form(self, form: Form, stored: Record) -> Record {
 
 fn Plan.has_old_fields(self, stored: Record) -> Bool {
   stored.any((name, _) => @has_field(:old_form, name))
+}
+
+spec fn holds_both(
+  change: Change,
+  form: Form,
+  record: Record,
+  replacing: Record?,
+  stored: Record,
+) -> Bool {
+  change.counterpart(form, record, replacing) is some(others)
+    and every at, name in change.fields(form.other()) { stored.get(name) == others[at] }
 }

@@ -112,6 +112,11 @@ internal fn Change.counterpart(
   record: Record,
   replacing: read Record?,
 ) -> Values? {
+  claim if result is some(others) {
+    others.size == @fields(form.other()).size
+      and @agree_from(form, values_of(record, @fields(form)), others)
+  }
+
   values = values_of(record, @fields(form))
   if replacing is some(stored) {
     kept = values_of(stored, @fields(form.other()))
@@ -123,7 +128,7 @@ internal fn Change.counterpart(
   if @agree(old_values, values) { old_values } else { none }
 }
 
-fn Change.agree_from(self, form: Form, values: Values, others: Values) -> Bool {
+internal fn Change.agree_from(self, form: Form, values: Values, others: Values) -> Bool {
   if form == :old_form { @agree(values, others) } else { @agree(others, values) }
 }
 

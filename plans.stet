@@ -3,9 +3,12 @@ part adapters, counting, steps
 
 import ./changes { Change }
 import ./phases { Counts, Form, Phase }
-import ./records { Record, put_values }
+import ./records { Record, are_distinct, put_values, values_of }
 
 pub type Plan { pub readonly changes: List<Change>, old_fields: Set<Text>, new_fields: Set<Text> }
+  claim lists_fields(@old_fields, @changes, :old_form)
+  claim lists_fields(@new_fields, @changes, :new_form)
+  claim every name in @old_fields { not @new_fields.has(name) }
 
 pub type PlanError =
   | no_changes
@@ -29,24 +32,51 @@ pub PlanError is Shown {
 pub fn Plan.new(fields: List<Text>, take changes: List<Change>) -> Plan fails PlanError {
   existing = Set.of(fields)
   var old_fields = Set<Text>(), new_fields = Set<Text>()
-  for change in changes {
+  for at, change in changes {
+    invariant lists_fields(old_fields, changes[..at], :old_form)
+    invariant lists_fields(new_fields, changes[..at], :new_form)
+    invariant every name in old_fields { existing.has(name) }
+    invariant every name in new_fields { not existing.has(name) }
+
+    add_once(edit old_fields, change.old_fields)
+    add_once(edit new_fields, change.new_fields)
     for name in change.old_fields {
-      if old_fields.has(name) or new_fields.has(name) { fail :field_changed_twice(name) }
-      if not existing.has(name) { fail :unknown_field(name) }
-      old_fields.add(name)
+      if not existing.has(name) {
+        fail if new_fields.has(name) { :field_changed_twice(name) } else { :unknown_field(name) }
+      }
     }
 
+    // Both forms are stored side by side, so even a field that's going away can't lend its name.
     for name in change.new_fields {
-      if new_fields.has(name) { fail :field_changed_twice(name) }
-
-      // Both forms are stored side by side, so even a field that's going away can't lend its name.
       if existing.has(name) { fail :field_exists(name) }
-      new_fields.add(name)
     }
   }
 
   if old_fields.is_empty() and new_fields.is_empty() { fail :no_changes }
   Plan { changes, old_fields, new_fields }
+}
+
+fn add_once(edit changed: Set<Text>, fields: [Text]) fails PlanError {
+  claim if succeeds {
+    are_distinct(fields) and every name in fields { not (old changed).has(name) }
+  }
+
+  claim if succeeds {
+    every name: Text {
+      changed.has(name) == ((old changed).has(name) or fields.has(name))
+    }
+  }
+
+  for at, name in fields {
+    invariant are_distinct(fields[..at])
+      and every done in fields[..at] { not (old changed).has(done) }
+    invariant every other: Text {
+      changed.has(other) == ((old changed).has(other) or fields[..at].has(other))
+    }
+
+    if changed.has(name) { fail :field_changed_twice(name) }
+    changed.add(name)
+  }
 }
 
 // Whether a field belongs to that form. A field that no change mentions belongs to neither.
@@ -61,4 +91,20 @@ pub fn Plan.has_field(self, form: Form, name: Str) -> Bool {
 // service has run it, the store may hold values that only the new form has.
 pub fn Plan.point_of_no_return(self) -> Phase {
   if @changes.all(change => change.is_reversible) { :stop_old_writes } else { :switch_reads }
+}
+
+// The set has just the changes' fields of that form, and the changes name each of them only once.
+spec fn lists_fields(names: Set<Text>, changes: [Change], form: Form) -> Bool {
+  (every change in changes { are_distinct(change.fields(form)) })
+    and (every change in changes {
+      every name in change.fields(form) { names.has(name) }
+    })
+    and (every name in names {
+      any change in changes { change.fields(form).has(name) }
+    })
+    and every i in 0..changes.size {
+      every j in 0..i {
+        every name in changes[i].fields(form) { not changes[j].fields(form).has(name) }
+      }
+    }
 }
