@@ -104,8 +104,8 @@ fn Change.agree(self, old_values: Values, new_values: Values) -> Bool {
 }
 
 // Returns the other form's values for a record that's being written in `form`, or none if no values
-// would agree with it. Those that are stored already are kept if they still agree, because they may
-// hold something that converting again would lose.
+// would agree with it. If the writer left this change's fields alone, the stored values are kept,
+// because they may hold something that converting again would lose.
 internal fn Change.counterpart(
   self,
   form: Form,
@@ -118,9 +118,8 @@ internal fn Change.counterpart(
   }
 
   values = values_of(record, @fields(form))
-  if replacing is some(stored) {
-    kept = values_of(stored, @fields(form.other()))
-    if @agree_from(form, values, kept) { return kept }
+  if replacing is some(stored) and values == values_of(stored, @fields(form)) {
+    if @is_converted(stored) { return values_of(stored, @fields(form.other())) }
   }
 
   if form == :old_form { return @forward(values) }
@@ -128,7 +127,7 @@ internal fn Change.counterpart(
   if @agree(old_values, values) { old_values } else { none }
 }
 
-internal fn Change.agree_from(self, form: Form, values: Values, others: Values) -> Bool {
+internal spec fn Change.agree_from(self, form: Form, values: Values, others: Values) -> Bool {
   if form == :old_form { @agree(values, others) } else { @agree(others, values) }
 }
 

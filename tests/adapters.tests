@@ -1,4 +1,4 @@
-import expand_contract { Phase }
+import expand_contract { Change, Phase, Value }
 import ./helpers {
   add_tier, dollars_to_cents, drop_fax, merge_address, plan_of, record, rename_mail, split_name,
 }
@@ -99,4 +99,16 @@ test "new code refuses a record whose new form is missing or stale" {
   stored = record(each("mail=c@d", "mail=c@d,email=a@b"))
   expect plan.read(:switch_reads, stored) fails :unconverted(["mail", "email"])
   expect plan.read(:backfill, stored) == record("mail=c@d")
+}
+
+fn shout(value: Value) -> Value? {
+  if value is :text(text) { :text("{text}!") } else { none }
+}
+
+fn as_it_is(value: Value) -> Value? { value }
+
+test "a changed field is converted again, even if the stored new form converts back to it" {
+  plan = plan_of([Change.convert("name", "greeting", shout, as_it_is)])
+  stored = plan.write(:backfill, record("name=Ada"), none)
+  expect plan.write(:backfill, record("name=Ada!"), stored) == record("name=Ada!,greeting=Ada!!")
 }
