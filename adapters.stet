@@ -57,7 +57,11 @@ pub fn Plan.write(self, phase: Phase, record: Record, replacing: read Record?) -
 
   claim if succeeds and not phase.writes_both { identical(result, record) }
   claim if succeeds and phase.writes_both {
-    every change in @changes { holds_both(change, phase.reads, record, replacing, result) }
+    every change in @changes {
+      values_of(result, change.fields(phase.reads)) == values_of(record, change.fields(phase.reads))
+        and change.counterpart(phase.reads, record, replacing)
+          == values_of(result, change.fields(phase.reads.other()))
+    }
   }
 
   form = phase.reads
@@ -81,6 +85,17 @@ pub fn Plan.write(self, phase: Phase, record: Record, replacing: read Record?) -
     values =
       change.counterpart(form, record, replacing) else fail :unconvertible(change.fields(form))
     put_values(edit stored, change.fields(form.other()), values)
+  }
+
+  prove every change in @changes {
+    values_of(stored, change.fields(form)) == values_of(record, change.fields(form))
+      and change.counterpart(form, record, replacing)
+        == values_of(stored, change.fields(form.other()))
+  } by {
+    same_values(stored, record, change.fields(form))
+    if change.counterpart(form, record, replacing) is some(others) {
+      has_values(stored, change.fields(form.other()), others)
+    }
   }
 
   stored

@@ -20,6 +20,17 @@ pub type Change {
   // Whether the old form can hold everything that the new form can.
   pub readonly is_reversible: Bool,
   rule: Rule,
+} where rule.fits(old_fields.size, new_fields.size)
+
+fn Rule.fits(self, old_count: Size, new_count: Size) -> Bool {
+  match self {
+    :rename => old_count == 1 and new_count == 1
+    :split(_) => old_count == 1 and new_count > 0
+    :merge(_) => old_count > 0 and new_count == 1
+    :add(_) => old_count == 0 and new_count == 1
+    :drop(_) => old_count == 1 and new_count == 0
+    :custom(_) => true
+  }
 }
 
 pub fn Change.rename(from: Str, to: Str) -> Change {
@@ -117,6 +128,14 @@ internal fn Change.counterpart(
       and @agree_from(form, values_of(record, @fields(form)), others)
   }
 
+  claim if replacing is some(before)
+      and @is_converted(before)
+      and values_of(record, @fields(form)) == values_of(before, @fields(form)) {
+    result == values_of(before, @fields(form.other()))
+  } else if form == :old_form {
+    result == @forward(values_of(record, @old_fields))
+  }
+
   values = values_of(record, @fields(form))
   if replacing is some(stored) and values == values_of(stored, @fields(form)) {
     if @is_converted(stored) { return values_of(stored, @fields(form.other())) }
@@ -194,4 +213,10 @@ fn join_values(values: Values, separator: Str) -> Values? {
 fn convert_one(values: Values, take convert: fn(Value) -> Value?) -> Values? {
   value = values[0] else return values
   [try convert(value)]
+}
+
+// Whether the new form holds nothing that couldn't be worked out again from the old one.
+internal spec fn Change.is_rebuildable(self, stored: Record) -> Bool {
+  new_values = values_of(stored, @new_fields)
+  not has_any_value(new_values) or @forward(values_of(stored, @old_fields)) == new_values
 }

@@ -3,7 +3,7 @@ part adapters, counting, steps
 
 import ./changes { Change }
 import ./phases { Counts, Form, Phase }
-import ./records { Record, are_distinct, put_values, values_of }
+import ./records { Record, are_distinct, has_values, put_values, same_values, values_of }
 
 pub type Plan { pub readonly changes: List<Change>, old_fields: Set<Text>, new_fields: Set<Text> }
   claim lists_fields(@old_fields, @changes, :old_form)

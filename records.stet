@@ -41,3 +41,13 @@ pub spec fn are_distinct(fields: [Text]) -> Bool {
     every j in 0..i { fields[i] != fields[j] }
   }
 }
+
+pub proof fn same_values(a: Record, b: Record, fields: [Text]) {
+  claim (values_of(a, fields) == values_of(b, fields))
+    == every name in fields { a.get(name) == b.get(name) }
+}
+
+pub proof fn has_values(record: Record, fields: [Text], values: Values) {
+  require values.size == fields.size, every at, name in fields { record.get(name) == values[at] }
+  claim values_of(record, fields) == values
+}

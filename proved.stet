@@ -1,0 +1,114 @@
+// The package's rules, as laws about its real calls. This file is only here for its proofs.
+import ./changes { Change }
+import ./phases { Form, Phase }
+import ./plans { Plan }
+import ./records { Record, same_values, values_of }
+
+// Code can read what its own phase or a neighbor wrote. In the same form it gets the same record,
+// and in the other it gets values that agree with those that were written. This returns none if the
+// write was refused, and would fail if the read was.
+pub fn neighbors_can_read(
+  plan: Plan,
+  writer: Phase,
+  reader: Phase,
+  record: Record,
+  replacing: Record?,
+) -> Record? {
+  require -1 <= Int(writer) - Int(reader) <= 1
+
+  claim succeeds
+  claim if succeeds and result is some(seen) {
+    if reader.reads == writer.reads {
+      every name: Text { seen.get(name) == record.get(name) }
+    } else {
+      every change in plan.changes { sees_agreeing_values(change, writer.reads, record, seen) }
+    }
+  }
+
+  stored = plan.write(writer, record, replacing) catch _ { return none }
+  prove if writer.writes_both {
+    every change in plan.changes { change.is_converted(stored) }
+  }
+
+  loaded = plan.read(reader, stored)
+  prove every change in plan.changes {
+    reader.reads == writer.reads or sees_agreeing_values(change, writer.reads, record, loaded)
+  } by {
+    same_values(loaded, stored, change.fields(reader.reads))
+  }
+
+  loaded
+}
+
+spec fn sees_agreeing_values(change: Change, form: Form, written: Record, seen: Record) -> Bool {
+  change.agree_from(
+    form,
+    values_of(written, change.fields(form)),
+    values_of(seen, change.fields(form.other())),
+  )
+}
+
+// If the gate lets reads switch on a count of the store, every record in it is converted.
+pub proof fn reads_switch_only_when_converted(
+  plan: Plan,
+  phase: Phase,
+  running: [Phase],
+  store: [Record],
+) {
+  claim if plan.count(phase, store) returns counts
+      and phase.check_advance(running, counts) is :advance(next)
+      and next.reads != phase.reads {
+    every stored in store {
+      every change in plan.changes { change.is_converted(stored) }
+    }
+  }
+}
+
+// Before the point of no return, no write puts anything in the new form that the old form lacks.
+pub proof fn going_back_loses_nothing(
+  plan: Plan,
+  phase: Phase,
+  record: Record,
+  replacing: Record?,
+  at: Size,
+) {
+  require at < plan.changes.size
+
+  spec change = plan.changes[at]
+
+  require phase.is_before(plan.point_of_no_return())
+  require if replacing is some(before) { change.is_rebuildable(before) }
+
+  claim if plan.write(phase, record, replacing) returns stored { change.is_rebuildable(stored) }
+}
+
+// While both forms are written, a writer that leaves a change's fields alone leaves both its forms
+// alone.
+pub proof fn saving_keeps_the_other_form(
+  plan: Plan,
+  phase: Phase,
+  record: Record,
+  before: Record,
+  at: Size,
+) {
+  require at < plan.changes.size
+
+  spec change = plan.changes[at]
+
+  require phase.writes_both, change.is_converted(before)
+  require every name in change.fields(phase.reads) { record.get(name) == before.get(name) }
+
+  claim if plan.write(phase, record, before) returns stored {
+    every name in change.fields(phase.reads.other()) { stored.get(name) == before.get(name) }
+  }
+
+  same_values(record, before, change.fields(phase.reads))
+  if plan.write(phase, record, before) returns stored {
+    same_values(stored, before, change.fields(phase.reads.other()))
+  }
+}
+
+// The laws above rest on what it means to be converted. For a rename, it means just this.
+pub proof fn a_renamed_field_is_equal(from: Str, to: Str, stored: Record) {
+  claim Change.rename(from, to).is_converted(stored) == (stored.get(from) == stored.get(to))
+}
