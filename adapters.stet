@@ -31,7 +31,7 @@ pub fn Plan.read(self, phase: Phase, stored: Record) -> Record fails RecordError
     }
   }
 
-  if phase.reads == :new_form and @has_old_fields(stored) {
+  if phase.reads == :new_form and @has_form(:old_form, stored) {
     for change in @changes {
       if not change.is_converted(stored) {
         fail :unconverted(change.old_fields + change.new_fields)
@@ -55,6 +55,10 @@ pub fn Plan.write(self, phase: Phase, record: Record, replacing: read Record?) -
     }
   }
 
+  claim fails
+    == (@has_form(phase.reads.other(), record)
+      or (phase.writes_both
+        and any change in @changes { change.counterpart(phase.reads, record, replacing) is none }))
   claim if succeeds and not phase.writes_both { identical(result, record) }
   claim if succeeds and phase.writes_both {
     every change in @changes {
@@ -104,12 +108,34 @@ pub fn Plan.write(self, phase: Phase, record: Record, replacing: read Record?) -
 // The job to run over the stored records. It converts one during backfill, and strips its old form
 // during remove_old. Returns the record to store in its place, or none if there's nothing to do.
 pub fn Plan.migrate(self, phase: Phase, stored: Record) -> Record? fails RecordError {
+  // It never changes what code in this phase reads.
+  claim if succeeds and result is some(migrated) {
+    every name: Text {
+      @has_field(phase.reads.other(), name) or migrated.get(name) == stored.get(name)
+    }
+  }
+
+  claim if succeeds and phase == :backfill { @is_backfilled(stored, result else stored) }
+  claim if succeeds and phase == :remove_old {
+    @is_ready(phase, stored) and not @has_form(:old_form, result else stored)
+  }
+
+  claim if phase != :backfill and phase != :remove_old { succeeds and result is none }
+
   if phase == :backfill { return @backfill(stored) }
-  if phase == :remove_old and @has_old_fields(stored) { return @read(phase, stored) }
+  if phase == :remove_old and @has_form(:old_form, stored) { return @read(phase, stored) }
   none
 }
 
 fn Plan.backfill(self, stored: Record) -> Record? fails RecordError {
+  claim if succeeds and result is some(migrated) {
+    every name: Text {
+      @has_field(:new_form, name) or migrated.get(name) == stored.get(name)
+    }
+  }
+
+  claim if succeeds { @is_backfilled(stored, result else stored) }
+
   if @is_converted(stored) { return none }
 
   // A backfill that runs late may meet a record whose old form is gone. Converting from that would
@@ -120,7 +146,14 @@ fn Plan.backfill(self, stored: Record) -> Record? fails RecordError {
     }
   }
 
-  @write(:backfill, @in_form(:old_form, stored), replacing: stored)
+  record = @in_form(:old_form, stored)
+  prove every change in @changes {
+    values_of(record, change.old_fields) == values_of(stored, change.old_fields)
+  } by {
+    same_values(record, stored, change.old_fields)
+  }
+
+  @write(:backfill, record, replacing: stored)
 }
 
 fn Plan.is_converted(self, stored: Record) -> Bool {
@@ -131,8 +164,19 @@ fn Plan.in_form(self, form: Form, stored: Record) -> Record {
   stored.filter((name, _) => not @has_field(form.other(), name))
 }
 
-fn Plan.has_old_fields(self, stored: Record) -> Bool {
-  stored.any((name, _) => @has_field(:old_form, name))
+fn Plan.has_form(self, form: Form, stored: Record) -> Bool {
+  stored.any((name, _) => @has_field(form, name))
+}
+
+// Every change is converted afterward, and a new form that was right, or that had no old form to be
+// worked out from, is as it was.
+pub spec fn Plan.is_backfilled(self, before: Record, after: Record) -> Bool {
+  every change in @changes {
+    change.is_converted(after)
+      and if change.is_converted(before) or change.has_only_new_form(before) {
+        values_of(after, change.new_fields) == values_of(before, change.new_fields)
+      }
+  }
 }
 
 spec fn holds_both(

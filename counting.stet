@@ -6,8 +6,9 @@ pub type RecordState = unconvertible | unconverted | both_forms | new_only
 
 pub fn Plan.state_of(self, phase: Phase, stored: Record) -> RecordState {
   claim (result is :both_forms | :new_only) == @is_ready(phase, stored)
+  claim if result == :new_only { not @has_form(:old_form, stored) }
 
-  has_old_fields = @has_old_fields(stored)
+  has_old_fields = @has_form(:old_form, stored)
 
   // Once reads have switched, a record with no old fields has nothing left to agree with.
   if phase.reads == :new_form and not has_old_fields { return :new_only }
@@ -41,12 +42,16 @@ pub fn Plan.count(self, phase: Phase, store: [Record]) -> Counts {
   claim (result.unconvertible + result.unconverted == 0)
     == every stored in store { @is_ready(phase, stored) }
 
+  claim if result.new_only == store.size {
+    every stored in store { not @has_form(:old_form, stored) }
+  }
+
   var counts = Counts { phase, total: store.size }
   for stored in store { @tally(edit counts, stored) }
   counts
 }
 
 pub spec fn Plan.is_ready(self, phase: Phase, stored: Record) -> Bool {
-  (phase.reads == :new_form and not @has_old_fields(stored))
+  (phase.reads == :new_form and not @has_form(:old_form, stored))
     or every change in @changes { change.is_converted(stored) }
 }

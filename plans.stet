@@ -30,6 +30,12 @@ pub PlanError is Shown {
 // `fields` names every field that a record can have today. Without it, a misspelled old field would
 // look like one with no values, and a new field could overwrite one that's in use.
 pub fn Plan.new(fields: List<Text>, take changes: List<Change>) -> Plan fails PlanError {
+  claim if succeeds { identical(result.changes, old changes) }
+  claim if succeeds {
+    (every name in result.old_fields { fields.has(name) })
+      and every name in result.new_fields { not fields.has(name) }
+  }
+
   existing = Set.of(fields)
   var old_fields = Set<Text>(), new_fields = Set<Text>()
   for at, change in changes {
@@ -81,6 +87,8 @@ fn add_once(edit changed: Set<Text>, fields: [Text]) fails PlanError {
 
 // Whether a field belongs to that form. A field that no change mentions belongs to neither.
 pub fn Plan.has_field(self, form: Form, name: Str) -> Bool {
+  claim result == any change in @changes { change.fields(form).has(name) }
+
   match form {
     :old_form => @old_fields.has(name)
     :new_form => @new_fields.has(name)

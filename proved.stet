@@ -64,6 +64,16 @@ pub proof fn reads_switch_only_when_converted(
   }
 }
 
+// If the gate lets the plan finish on a count of the store, the old fields can be dropped.
+pub proof fn finishes_only_when_clean(plan: Plan, phase: Phase, running: [Phase], store: [Record]) {
+  claim if plan.count(phase, store) returns counts
+      and phase.check_advance(running, counts) is :advance(:finished) {
+    every stored in store {
+      every name, _ in stored { not plan.has_field(:old_form, name) }
+    }
+  }
+}
+
 // Before the point of no return, no write puts anything in the new form that the old form lacks.
 pub proof fn going_back_loses_nothing(
   plan: Plan,
