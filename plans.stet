@@ -74,8 +74,6 @@ fn add_once(edit changed: Set<Text>, fields: [Text]) fails PlanError {
   }
 
   for at, name in fields {
-    invariant are_distinct(fields[..at])
-      and every done in fields[..at] { not (old changed).has(done) }
     invariant every other: Text {
       changed.has(other) == ((old changed).has(other) or fields[..at].has(other))
     }

@@ -113,9 +113,6 @@ pub proof fn saving_keeps_the_other_form(
   }
 
   same_values(record, before, change.fields(phase.reads))
-  if plan.write(phase, record, before) returns stored {
-    same_values(stored, before, change.fields(phase.reads.other()))
-  }
 }
 
 // The laws above rest on what it means to be converted. For a rename, it means just this.

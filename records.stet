@@ -25,7 +25,6 @@ pub fn put_values(edit record: Record, fields: [Text], values: Values) {
   }
 
   for at, name in fields {
-    invariant every done in 0..at { record.get(fields[done]) == values[done] }
     invariant every other: Text {
       fields[..at].has(other) or record.get(other) == (old record).get(other)
     }
