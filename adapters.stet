@@ -13,7 +13,7 @@ pub RecordError is Shown {
   fn text(self) -> Text {
     match self {
       :unexpected_field(name) => "code in this phase doesn't use the field {name}"
-      :unconvertible(names) => "the other form can't hold what's in {names.join(", ")}"
+      :unconvertible(names) => "{names.join(", ")} can't be written in both forms"
       :unconverted(names) => "the old and new forms disagree in {names.join(", ")}"
       :only_in_new_form(names) => "converting would erase the only copy of {names.join(", ")}"
     }
