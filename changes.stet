@@ -134,6 +134,9 @@ internal fn Change.counterpart(
     result == values_of(before, @fields(form.other()))
   } else if form == :old_form {
     result == @forward(values_of(record, @old_fields))
+  } else if @backward(values_of(record, @new_fields)) is some(back)
+      and @agree(back, values_of(record, @new_fields)) {
+    result == back
   }
 
   values = values_of(record, @fields(form))
