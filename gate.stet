@@ -44,6 +44,11 @@ pub fn Phase.check_advance(self, running: [Phase], counts: Counts? = none) -> De
     Int(to) == Int(self) + 1 and every other in running { other == self }
   }
 
+  // Double writing doesn't start until every record is counted as one that can be converted.
+  claim if result is :advance(:write_both) {
+    counts is some(given) and given.show_all_convertible(self)
+  }
+
   // Reads don't switch, and nothing later happens, until every record is counted as converted.
   claim if result is :advance(_) and Int(self) >= Int(Phase.backfill) {
     counts is some(given) and given.show_all_converted(self)
@@ -55,6 +60,14 @@ pub fn Phase.check_advance(self, running: [Phase], counts: Counts? = none) -> De
   claim if counts is some(given) and given.show_all_converted(self) and self != :finished {
     if (every other in running { other == self })
         and (self != :remove_old or given.both_forms == 0) {
+      result is :advance(_)
+    }
+  }
+
+  // The steps before backfill don't wait for records to be converted, since nothing does that yet.
+  claim if every other in running { other == self } {
+    if self is :original | :write_both
+        or (self == :add_new and counts is some(given) and given.show_all_convertible(self)) {
       result is :advance(_)
     }
   }
@@ -84,6 +97,10 @@ fn Counts.objection(self, phase: Phase, next: Phase) -> Reason? {
   if next.reads == :new_form and @unconverted > 0 { return :unconverted_records(@unconverted) }
   if next == :finished and @both_forms > 0 { return :old_fields_remain(@both_forms) }
   none
+}
+
+pub spec fn Counts.show_all_convertible(self, phase: Phase) -> Bool {
+  @phase == phase and @unconvertible == 0 and @unconverted + @both_forms + @new_only == @total
 }
 
 pub spec fn Counts.show_all_converted(self, phase: Phase) -> Bool {

@@ -47,6 +47,15 @@ test "counts that are missing, partial, doubled or from another phase prove noth
     == :wait(:counted_in_other_phase(:add_new))
 }
 
+test "every step that needs counts needs them whole, and from its own phase" {
+  phase = each(Phase.add_new, :backfill, :switch_reads, :stop_old_writes, :remove_old)
+  expect phase.check_advance([phase]) == :wait(:needs_counts)
+  expect decide(Counts { phase, total: 9, new_only: 8 }) == :wait(:miscounted(8, 9))
+  other = each(Phase.all.filter(other => other != phase))
+  expect phase.check_advance([phase], Counts { phase: other, total: 9, new_only: 9 })
+    == :wait(:counted_in_other_phase(other))
+}
+
 test "two steps need no counts" {
   expect Phase.original.check_advance([:original]) == :advance(:add_new)
   expect Phase.write_both.check_advance([:write_both]) == :advance(:backfill)
@@ -55,6 +64,11 @@ test "two steps need no counts" {
 test "a copy that lags behind holds up the next phase" {
   expect Phase.write_both.check_advance([:write_both, :add_new])
     == :wait(:copy_in_other_phase(:add_new))
+}
+
+test "a copy that's ahead holds up the next phase too" {
+  expect Phase.write_both.check_advance([:backfill, :write_both])
+    == :wait(:copy_in_other_phase(:backfill))
 }
 
 test "an empty store may advance, even with the service stopped" {
