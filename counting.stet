@@ -6,7 +6,10 @@ pub type RecordState = unconvertible | unconverted | both_forms | new_only
 
 pub fn Plan.state_of(self, phase: Phase, stored: Record) -> RecordState {
   claim (result is :both_forms | :new_only) == @is_ready(phase, stored)
-  claim if result == :new_only { not @has_form(:old_form, stored) }
+  claim if @is_ready(phase, stored) { (result == :both_forms) == @has_form(:old_form, stored) }
+
+  // It takes only one change that can't convert a record to make it unconvertible.
+  claim (result == :unconvertible) == (not @is_ready(phase, stored) and @has_bad_values(stored))
 
   has_old_fields = @has_form(:old_form, stored)
 
@@ -26,6 +29,13 @@ pub fn Plan.state_of(self, phase: Phase, stored: Record) -> RecordState {
 // Counts one more record, for a scan of a store that doesn't fit in memory. It leaves the total
 // alone, so that the gate can tell if the scan stops short.
 pub fn Plan.tally(self, edit counts: Counts, stored: Record) {
+  spec state = @state_of(old counts.phase, stored)
+
+  claim counts.phase == old counts.phase and counts.total == old counts.total
+  claim every other: RecordState {
+    count_of(counts, other) == count_of(old counts, other) + if other == state { 1 } else { 0 }
+  }
+
   match @state_of(counts.phase, stored) {
     :unconvertible => counts.unconvertible += 1
     :unconverted => counts.unconverted += 1
@@ -42,8 +52,11 @@ pub fn Plan.count(self, phase: Phase, store: [Record]) -> Counts {
   claim (result.unconvertible + result.unconverted == 0)
     == every stored in store { @is_ready(phase, stored) }
 
-  claim if result.new_only == store.size {
-    every stored in store { not @has_form(:old_form, stored) }
+  claim (result.unconvertible == 0)
+    == every stored in store { @is_ready(phase, stored) or not @has_bad_values(stored) }
+
+  claim (result.new_only == store.size) == every stored in store {
+    @is_ready(phase, stored) and not @has_form(:old_form, stored)
   }
 
   var counts = Counts { phase, total: store.size }
@@ -54,4 +67,20 @@ pub fn Plan.count(self, phase: Phase, store: [Record]) -> Counts {
 pub spec fn Plan.is_ready(self, phase: Phase, stored: Record) -> Bool {
   (phase.reads == :new_form and not @has_form(:old_form, stored))
     or every change in @changes { change.is_converted(stored) }
+}
+
+// Some change's new form is missing or stale, and can't be worked out from its old one.
+pub spec fn Plan.has_bad_values(self, stored: Record) -> Bool {
+  any change in @changes {
+    not change.is_converted(stored) and not change.is_convertible(stored)
+  }
+}
+
+spec fn count_of(counts: Counts, state: RecordState) -> Int {
+  match state {
+    :unconvertible => counts.unconvertible
+    :unconverted => counts.unconverted
+    :both_forms => counts.both_forms
+    :new_only => counts.new_only
+  }
 }

@@ -48,6 +48,30 @@ spec fn sees_agreeing_values(change: Change, form: Form, written: Record, seen: 
   )
 }
 
+// If the gate lets double writing start on a count of the store, no record in it makes a user's
+// save fail. This loads one and saves it again, and would fail if either call was refused.
+pub fn double_writing_starts_only_when_savable(
+  plan: Plan,
+  phase: Phase,
+  running: [Phase],
+  store: [Record],
+  at: Size,
+) {
+  require at < store.size
+
+  claim succeeds
+
+  if phase.check_advance(running, plan.count(phase, store)) != :advance(:write_both) { return }
+  loaded = plan.read(:write_both, store[at])
+  prove every change in plan.changes {
+    values_of(loaded, change.old_fields) == values_of(store[at], change.old_fields)
+  } by {
+    same_values(loaded, store[at], change.old_fields)
+  }
+
+  _ = plan.write(:write_both, loaded, replacing: store[at])
+}
+
 // If the gate lets reads switch on a count of the store, every record in it is converted.
 pub proof fn reads_switch_only_when_converted(
   plan: Plan,

@@ -13,6 +13,14 @@ test "records are counted by how far they've come" {
   }
 }
 
+test "one change that can't convert a record holds up double writing" {
+  plan = plan_of(each([rename_mail(), dollars_to_cents()], [dollars_to_cents(), rename_mail()]))
+  stored = record(each("dollars=lots", "dollars=lots,mail=a@b", "dollars=lots,mail=a@b,email=a@b"))
+  expect plan.state_of(:add_new, stored) == :unconvertible
+  expect Phase.add_new.check_advance([:add_new], plan.count(:add_new, [stored]))
+    == :wait(:unconvertible_records(1))
+}
+
 test "a new form alone is stale until reads switch" {
   plan = plan_of([rename_mail()])
   expect plan.state_of(:backfill, record("email=a@b")) == :unconverted
