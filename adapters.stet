@@ -59,6 +59,13 @@ pub fn Plan.write(self, phase: Phase, record: Record, replacing: read Record?) -
     == (@has_form(phase.reads.other(), record)
       or (phase.writes_both
         and any change in @changes { change.counterpart(phase.reads, record, replacing) is none }))
+  claim if fails and not @has_form(phase.reads.other(), record) {
+    fails :unconvertible(_) and any change in @changes {
+      change.counterpart(phase.reads, record, replacing) returns _
+        and change.counterpart(phase.reads, record, replacing) is none
+    }
+  }
+
   claim if succeeds and not phase.writes_both { identical(result, record) }
   claim if succeeds and phase.writes_both {
     every change in @changes {
@@ -122,6 +129,21 @@ pub fn Plan.migrate(self, phase: Phase, stored: Record) -> Record? fails RecordE
 
   claim if phase != :backfill and phase != :remove_old { succeeds and result is none }
 
+  // It refuses a record only where it has to, and skips just those that are done.
+  claim if phase == :backfill {
+    if @has_orphaned_values(stored) {
+      fails :only_in_new_form(_)
+    } else if @has_bad_values(stored) {
+      fails :unconvertible(_)
+    } else {
+      succeeds and (result is none) == @is_ready(phase, stored)
+    }
+  }
+
+  claim if phase == :remove_old and @is_ready(phase, stored) {
+    succeeds and (result is none) == not @has_form(:old_form, stored)
+  }
+
   if phase == :backfill { return @backfill(stored) }
   if phase == :remove_old and @has_form(:old_form, stored) { return @read(phase, stored) }
   none
@@ -135,6 +157,13 @@ fn Plan.backfill(self, stored: Record) -> Record? fails RecordError {
   }
 
   claim if succeeds { @is_backfilled(stored, result else stored) }
+  claim if @has_orphaned_values(stored) {
+    fails :only_in_new_form(_)
+  } else if @has_bad_values(stored) {
+    fails :unconvertible(_)
+  } else {
+    succeeds and (result is none) == @is_ready(:backfill, stored)
+  }
 
   if @is_converted(stored) { return none }
 
@@ -176,6 +205,13 @@ pub spec fn Plan.is_backfilled(self, before: Record, after: Record) -> Bool {
       and if change.is_converted(before) or change.has_only_new_form(before) {
         values_of(after, change.new_fields) == values_of(before, change.new_fields)
       }
+  }
+}
+
+// Some change has new values and no old ones, and converting from those would erase them.
+pub spec fn Plan.has_orphaned_values(self, stored: Record) -> Bool {
+  any change in @changes {
+    change.has_only_new_form(stored) and not change.is_converted(stored)
   }
 }
 

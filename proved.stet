@@ -40,6 +40,19 @@ pub fn neighbors_can_read(
   loaded
 }
 
+// The migration job is a writer too. Any phase can read a record that it has converted or stripped.
+pub fn every_phase_can_read_what_was_migrated(
+  plan: Plan,
+  job: Phase,
+  reader: Phase,
+  before: Record,
+) {
+  claim succeeds
+
+  migrated = plan.migrate(job, before) catch _ { return }
+  if migrated is some(stored) { _ = plan.read(reader, stored) }
+}
+
 spec fn sees_agreeing_values(change: Change, form: Form, written: Record, seen: Record) -> Bool {
   change.agree_from(
     form,

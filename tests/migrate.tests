@@ -26,6 +26,13 @@ test "a late backfill doesn't blank a record that has only the new form" {
   ])
 }
 
+test "an added field has no old form, and doesn't stop the rest from being converted" {
+  plan = plan_of(each([add_tier(), rename_mail()], [rename_mail(), add_tier()]))
+  tier = each("free", "team")
+  expect plan.migrate(:backfill, record("mail=a@b,tier={tier}"))
+    == record("mail=a@b,email=a@b,tier={tier}")
+}
+
 test "remove_old strips the old form, once" {
   plan = plan_of([rename_mail()])
   expect plan.migrate(:remove_old, record("id=1,mail=a@b,email=a@b")) == record("id=1,email=a@b")

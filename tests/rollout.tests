@@ -83,13 +83,28 @@ fn Service.update(edit self, phase: Phase, at: Size) {
   @store[at] = saved
 }
 
-fn Service.migrate(edit self, phase: Phase, at: Size) {
-  migrated = @plan.migrate(phase, @store[at]) catch :only_in_new_form(_) {
-    // The original code cleared a field after a rollback. This is the repair that README.md gives.
-    @plan.write(phase, @plan.read(phase, @store[at]), @store[at])
+// Whether the original code cleared a group's fields after a rollback, and left its new ones
+// behind.
+fn Service.has_leftovers(self, at: Size) -> Bool {
+  for group, setting in @model[at] {
+    if setting.older != "" or setting.newer != "" { continue }
+    for (_, newer) in @groups[group].by_old {
+      if record(newer).any((name, _) => @store[at].has(name)) { return true }
+    }
   }
 
-  if migrated is some(stored) { @store[at] = stored }
+  false
+}
+
+fn Service.migrate(edit self, phase: Phase, at: Size) {
+  if phase == :backfill and @has_leftovers(at) {
+    expect @plan.migrate(phase, @store[at]) fails :only_in_new_form(_)
+
+    // This is the repair that README.md gives.
+    @store[at] = @plan.write(phase, @plan.read(phase, @store[at]), @store[at])
+  }
+
+  if @plan.migrate(phase, @store[at]) is some(stored) { @store[at] = stored }
 }
 
 fn Service.try_to_advance(edit self) {
