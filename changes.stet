@@ -1,6 +1,7 @@
 // One change to a record's fields, and how its values convert in each direction.
 import ./phases { Form }
 import ./records { Record, Value, Values, has_any_value, values_of }
+import ./splitting { join_values, split_value }
 
 pub type Separator = Text where it.size > 0
 
@@ -110,6 +111,8 @@ internal fn Change.has_only_new_form(self, stored: Record) -> Bool {
 // converts back to. A new form with no values doesn't count for that, since it may never have been
 // written.
 fn Change.agree(self, old_values: Values, new_values: Values) -> Bool {
+  proved require old_values.size == @old_fields.size, new_values.size == @new_fields.size
+
   @forward(old_values) == new_values
     or (not @is_reversible and has_any_value(new_values) and @backward(new_values) == old_values)
 }
@@ -150,73 +153,51 @@ internal fn Change.counterpart(
 }
 
 internal spec fn Change.agree_from(self, form: Form, values: Values, others: Values) -> Bool {
+  if values.size != @fields(form).size or others.size != @fields(form.other()).size { return false }
   if form == :old_form { @agree(values, others) } else { @agree(others, values) }
 }
 
 // Returns the new form's values for those of the old form, or none if there are none for them.
 fn Change.forward(self, values: Values) -> Values? {
-  converted: Values? = match @rule {
+  proved require values.size == @old_fields.size
+  claim if result is some(converted) { converted.size == @new_fields.size }
+
+  match @rule {
     :rename => copy values
     :split(separator) => split_value(values[0], separator, @new_fields.size)
     :merge(separator) => join_values(values, separator)
     :add(initial) => [initial]
     :drop(_) => []
-    :custom(conversions) => conversions.forward(values)
+    :custom(conversions) => one_for_each(try conversions.forward(values), @new_fields)
   }
-
-  one_for_each(try converted, @new_fields)
 }
 
 fn Change.backward(self, values: Values) -> Values? {
-  converted: Values? = match @rule {
+  proved require values.size == @new_fields.size
+  claim if result is some(converted) { converted.size == @old_fields.size }
+
+  match @rule {
     :rename => copy values
     :split(separator) => join_values(values, separator)
     :merge(separator) => split_value(values[0], separator, @old_fields.size)
     :add(_) => []
     :drop(filler) => [filler]
-    :custom(conversions) => conversions.backward(values)
+    :custom(conversions) => one_for_each(try conversions.backward(values), @old_fields)
   }
-
-  one_for_each(try converted, @old_fields)
 }
 
+// Only a caller's own conversion needs this check. The others are proved to pass it.
 fn one_for_each(take values: Values, fields: [Text]) -> Values {
   if values.size != fields.size { panic("a conversion has to return one item for each field") }
   values
-}
-
-fn split_value(value: Value?, separator: Str, count: Size) -> Values? {
-  var parts = Values()
-  if value is some(whole) {
-    :text(text) = whole else return none
-    pieces = text.split_text(separator)
-    last = min(pieces.size, count) - 1
-    for piece in pieces[..last] { parts.push(:text(piece)) }
-    parts.push(:text(pieces[last..].join(separator)))
-  }
-
-  parts.grow_to(count, none)
-  parts
-}
-
-fn join_values(values: Values, separator: Str) -> Values? {
-  var parts = List<Str>()
-  for value in values {
-    match value {
-      none => {}
-      some(:text(part)) => parts.push(part)
-      some(_) => return none
-    }
-  }
-
-  joined: Value? = if parts.is_empty() { none } else { :text(parts.join(separator)) }
-  [joined]
 }
 
 fn convert_one(values: Values, take convert: fn(Value) -> Value?) -> Values? {
   value = values[0] else return values
   [try convert(value)]
 }
+
+internal fn Change.is_built_in(self) -> Bool { @rule is not :custom(_) }
 
 // Whether the new form holds nothing that couldn't be worked out again from the old one.
 internal spec fn Change.is_rebuildable(self, stored: Record) -> Bool {

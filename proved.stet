@@ -156,3 +156,15 @@ pub proof fn saving_keeps_the_other_form(
 pub proof fn a_renamed_field_is_equal(from: Str, to: Str, stored: Record) {
   claim Change.rename(from, to).is_converted(stored) == (stored.get(from) == stored.get(to))
 }
+
+// Only a caller's own conversion can make a call on a record panic.
+pub fn built_in_changes_never_panic(plan: Plan, phase: Phase, record: Record, replacing: Record?) {
+  require plan.changes.all(change => change.is_built_in())
+
+  claim never panics
+
+  _ = plan.read(phase, record) catch _ {}
+  _ = plan.write(phase, record, replacing) catch _ {}
+  _ = plan.migrate(phase, record) catch _ {}
+  _ = plan.state_of(phase, record)
+}

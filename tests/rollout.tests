@@ -19,7 +19,11 @@ const reversible_groups: List<Group> = [
     by_new: [("mail=e@f", "email=e@f"), ("", "")],
   },
   Group {
-    by_old: [("street=1/2 High,town=Ely", "address=1/2 High/Ely"), ("town=Ely", "address=Ely")],
+    by_old: [
+      ("street=1/2 High,town=Ely", "address=1/2 High/Ely"),
+      ("town=Ely", "address=Ely"),
+      ("street=,town=Ely", "address=/Ely"),
+    ],
     by_new: [("street=Low,town=Rye", "address=Low/Rye"), ("street=Ely", "address=Ely"), ("", "")],
   },
   Group { by_old: [("fax=5", ""), ("", "")], by_new: [("fax=n/a", "")] },
