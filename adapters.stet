@@ -194,6 +194,10 @@ fn Plan.in_form(self, form: Form, stored: Record) -> Record {
 }
 
 fn Plan.has_form(self, form: Form, stored: Record) -> Bool {
+  claim result == any change in @changes {
+    any name in change.fields(form) { stored.has(name) }
+  }
+
   stored.any((name, _) => @has_field(form, name))
 }
 

@@ -95,7 +95,14 @@ internal fn Change.fields(self, form: Form) -> [Text] {
 // Whether a stored record says the same thing in both forms. Records carry no version mark, so this
 // is how a converted one is told from one whose new form is missing or stale.
 internal fn Change.is_converted(self, stored: Record) -> Bool {
-  @agree(values_of(stored, @old_fields), values_of(stored, @new_fields))
+  claim result == @says_the_same(stored, stored)
+
+  @says_the_same(stored, stored)
+}
+
+// Whether old code that sees `older` and new code that sees `newer` have the same data.
+internal fn Change.says_the_same(self, older: Record, newer: Record) -> Bool {
+  @agree(values_of(older, @old_fields), values_of(newer, @new_fields))
 }
 
 internal fn Change.is_convertible(self, stored: Record) -> Bool {
@@ -103,6 +110,10 @@ internal fn Change.is_convertible(self, stored: Record) -> Bool {
 }
 
 internal fn Change.has_only_new_form(self, stored: Record) -> Bool {
+  claim result
+    == ((any name in @new_fields { stored.has(name) })
+      and every name in @old_fields { not stored.has(name) })
+
   has_any_value(values_of(stored, @new_fields))
     and not has_any_value(values_of(stored, @old_fields))
 }

@@ -20,5 +20,7 @@ pub fn Phase.next(self) -> Phase? { Phase.all.get(Int(self) + 1) }
 pub fn Phase.is_before(self, other: Phase) -> Bool { Int(self) < Int(other) }
 
 pub fn Form.other(self) -> Form {
+  claim result != self
+
   if self == :old_form { :new_form } else { :old_form }
 }

@@ -1,8 +1,11 @@
 // The package's rules, as laws about its real calls. This file is only here for its proofs.
-import ./changes { Change }
+part proved_changes
+
+import ./changes { Change, Separator }
 import ./phases { Form, Phase }
 import ./plans { Plan }
-import ./records { Record, same_values, values_of }
+import ./records { Record, Value, same_values, values_of }
+import ./splitting { is_cut, is_joined, is_text_or_missing }
 
 // Code can read what its own phase or a neighbor wrote. In the same form it gets the same record,
 // and in the other it gets values that agree with those that were written. This returns none if the
@@ -54,11 +57,11 @@ pub fn every_phase_can_read_what_was_migrated(
 }
 
 spec fn sees_agreeing_values(change: Change, form: Form, written: Record, seen: Record) -> Bool {
-  change.agree_from(
-    form,
-    values_of(written, change.fields(form)),
-    values_of(seen, change.fields(form.other())),
-  )
+  if form == :old_form {
+    change.says_the_same(written, seen)
+  } else {
+    change.says_the_same(seen, written)
+  }
 }
 
 // If the gate lets double writing start on a count of the store, no record in it makes a user's
@@ -150,11 +153,6 @@ pub proof fn saving_keeps_the_other_form(
   }
 
   same_values(record, before, change.fields(phase.reads))
-}
-
-// The laws above rest on what it means to be converted. For a rename, it means just this.
-pub proof fn a_renamed_field_is_equal(from: Str, to: Str, stored: Record) {
-  claim Change.rename(from, to).is_converted(stored) == (stored.get(from) == stored.get(to))
 }
 
 // Only a caller's own conversion can make a call on a record panic.
