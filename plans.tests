@@ -1,3 +1,5 @@
+import ./records { Value, Values }
+
 fn plan_of(changes: List<Change>) -> Plan { Plan.new(["id", "name", "mail", "fax"], changes) }
 
 test "a plan knows which form each field belongs to" {
@@ -40,4 +42,24 @@ test "going back is safe until old writes stop, if the old form can hold everyth
 test "one change that isn't reversible brings the point of no return forward" {
   change = each(Change.split("name", ["first", "last"], " "), Change.add("tier"))
   expect plan_of([Change.drop("fax"), change]).point_of_no_return() == :switch_reads
+}
+
+fn as_it_is(value: Value) -> Value? { value }
+
+fn as_they_are(values: Values) -> Values? { values }
+
+test "a caller's own conversion isn't taken to be reversible unless it says so" {
+  silent = each(
+    Change.convert("mail", "email", as_it_is, as_it_is),
+    Change.custom(["mail"], ["email"], as_they_are, as_they_are),
+  )
+
+  expect plan_of([silent]).point_of_no_return() == :switch_reads
+
+  reversible = each(
+    Change.convert("mail", "email", as_it_is, as_it_is, is_reversible: true),
+    Change.custom(["mail"], ["email"], as_they_are, as_they_are, is_reversible: true),
+  )
+
+  expect plan_of([reversible]).point_of_no_return() == :stop_old_writes
 }
