@@ -51,7 +51,7 @@ Your code works with records in the form that its phase reads. `plan.point_of_no
 | `Change.` | What it does | Reversible |
 |-|-|-|
 | `rename(from, to)` | Moves a value. | yes |
-| `split(from, into, separator)` | Cuts a text. The last field takes the rest. | no |
+| `split(from, into, separator)` | Cuts a text. The last field takes the rest. | no, unless it's into one field |
 | `merge(from, into, separator)` | Joins the texts that are present. | yes |
 | `add(field, initial)` | Adds a field, with an optional value for existing records. | no |
 | `drop(field, filler)` | Removes a field, with an optional value for old code to see in new records. | yes |

@@ -39,11 +39,13 @@ pub fn Change.rename(from: Str, to: Str) -> Change {
 }
 
 // Cuts a text at each separator. The last field takes the rest, and fields beyond the last part get
-// no value. It isn't reversible, since new code can put a separator inside a part.
+// no value. It isn't reversible, since new code can put a separator inside a part, unless there's
+// only one field to take the whole text.
 pub fn Change.split(from: Str, into: List<Text>, separator: Separator) -> Change {
   require into.size > 0
 
-  Change { old_fields: [from], new_fields: into, is_reversible: false, rule: :split(separator) }
+  is_reversible = into.size == 1
+  Change { old_fields: [from], new_fields: into, is_reversible, rule: :split(separator) }
 }
 
 // Joins the texts that are present, with the separator between them.

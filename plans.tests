@@ -34,6 +34,7 @@ test "going back is safe until old writes stop, if the old form can hold everyth
     Change.rename("mail", "email"),
     Change.merge(["name", "mail"], "contact", " "),
     Change.drop("fax"),
+    Change.split("name", ["title"], " "),
   )
 
   expect plan_of([change]).point_of_no_return() == :stop_old_writes
