@@ -123,6 +123,12 @@ pub fn Plan.migrate(self, phase: Phase, stored: Record) -> Record? fails RecordE
   }
 
   claim if succeeds and phase == :backfill { @is_backfilled(stored, result else stored) }
+  claim if succeeds and phase == :backfill and result is some(migrated) {
+    every change in @changes {
+      change.is_converted(stored) or change.is_rebuildable(migrated)
+    }
+  }
+
   claim if succeeds and phase == :remove_old {
     @is_ready(phase, stored) and not @has_form(:old_form, result else stored)
   }
@@ -157,6 +163,12 @@ fn Plan.backfill(self, stored: Record) -> Record? fails RecordError {
   }
 
   claim if succeeds { @is_backfilled(stored, result else stored) }
+  claim if succeeds and result is some(migrated) {
+    every change in @changes {
+      change.is_converted(stored) or change.is_rebuildable(migrated)
+    }
+  }
+
   claim if @has_orphaned_values(stored) {
     fails :only_in_new_form(_)
   } else if @has_bad_values(stored) {

@@ -1,5 +1,5 @@
 // The package's rules, as laws about its real calls. This file is only here for its proofs.
-part proved_changes
+part proved_changes, proved_mark
 
 import ./changes { Change, Separator }
 import ./phases { Form, Phase }
@@ -112,24 +112,6 @@ pub proof fn finishes_only_when_clean(plan: Plan, phase: Phase, running: [Phase]
       every name, _ in stored { not plan.has_field(:old_form, name) }
     }
   }
-}
-
-// Before the point of no return, no write puts anything in the new form that the old form lacks.
-pub proof fn going_back_loses_nothing(
-  plan: Plan,
-  phase: Phase,
-  record: Record,
-  replacing: Record?,
-  at: Size,
-) {
-  require at < plan.changes.size
-
-  spec change = plan.changes[at]
-
-  require phase.is_before(plan.point_of_no_return())
-  require if replacing is some(before) { change.is_rebuildable(before) }
-
-  claim if plan.write(phase, record, replacing) returns stored { change.is_rebuildable(stored) }
 }
 
 // While both forms are written, a writer that leaves a change's fields alone leaves both its forms
