@@ -22,6 +22,12 @@ pub type Change {
   pub readonly is_reversible: Bool,
   rule: Rule,
 } where rule.fits(old_fields.size, new_fields.size)
+  claim match @rule {
+    :rename | :merge(_) | :drop(_) => @is_reversible
+    :split(_) => @is_reversible == (@new_fields.size == 1)
+    :add(_) => not @is_reversible
+    :custom(_) => true
+  }
 
 fn Rule.fits(self, old_count: Size, new_count: Size) -> Bool {
   match self {

@@ -9,6 +9,7 @@ pub type Plan { pub readonly changes: List<Change>, old_fields: Set<Text>, new_f
   claim lists_fields(@old_fields, @changes, :old_form)
   claim lists_fields(@new_fields, @changes, :new_form)
   claim every name in @old_fields { not @new_fields.has(name) }
+  claim @changes.size > 0
 
 pub type PlanError =
   | no_changes

@@ -4,8 +4,8 @@ part proved_changes, proved_mark
 import ./changes { Change, Separator }
 import ./phases { Form, Phase }
 import ./plans { Plan }
-import ./records { Record, Value, same_values, values_of }
-import ./splitting { is_cut, is_joined, is_text_or_missing }
+import ./records { Record, Value, Values, has_values, put_values, same_values, values_of }
+import ./splitting { is_cut, is_joined, is_text_or_missing, joined, one_part_is_the_whole }
 
 // Code can read what its own phase or a neighbor wrote. In the same form it gets the same record,
 // and in the other it gets values that agree with those that were written. This returns none if the

@@ -109,3 +109,117 @@ proof fn old_form_settles_the_new(plan: Plan, at: Size, a: Record, b: Record) {
   same_values(a, b, change.old_fields)
   same_values(a, b, change.new_fields)
 }
+
+// The mark isn't too early. Where it's on switch_reads, that phase accepts two different records
+// that look the same to old code, so nothing could tell them apart after going back.
+pub fn going_back_from_switch_reads_can_lose_data(plan: Plan) -> ProofOnly<Bool> {
+  require plan.changes.all(change => change.is_built_in())
+  require plan.point_of_no_return() == :switch_reads
+
+  claim succeeds and result
+
+  one = sample(plan, is_twin: false)
+  twin = sample(plan, is_twin: true)
+  prove every at in 0..plan.changes.size { are_twins(plan.changes[at], one, twin) } by {
+    samples_are_twins(plan.changes[at], one, twin)
+  }
+
+  stored_one = plan.write(:switch_reads, one, none)
+  stored_twin = plan.write(:switch_reads, twin, none)
+  prove every at in 0..plan.changes.size {
+    every name in plan.changes[at].old_fields { stored_one.get(name) == stored_twin.get(name) }
+  } by {
+    same_values(stored_one, stored_twin, plan.changes[at].old_fields)
+  }
+
+  kept_one = plan.read(:original, stored_one)
+  kept_twin = plan.read(:original, stored_twin)
+  proof_only(
+    (any change in plan.changes {
+      values_of(one, change.new_fields) != values_of(twin, change.new_fields)
+    }) and every name: Text { kept_one.get(name) == kept_twin.get(name) }
+  )
+}
+
+// A record in the new form, with one text for each change.
+fn sample(plan: Plan, is_twin: Bool) -> Record {
+  claim every name in result.keys() { plan.has_field(:new_form, name) }
+  claim every change in plan.changes { holds_sample(change, is_twin, result) }
+
+  var record = Record()
+  for at, change in plan.changes {
+    invariant every name: Text { not record.has(name) or plan.has_field(:new_form, name) }
+    invariant every i in at..plan.changes.size {
+      every name in plan.changes[i].new_fields { not record.has(name) }
+    }
+
+    invariant every i in 0..at { holds_sample(plan.changes[i], is_twin, record) }
+
+    values: Values =
+      List.filled_by(change.new_fields.size, field => sample_value(change, is_twin, field))
+    put_values(edit record, change.new_fields, values)
+  }
+
+  record
+}
+
+// The twin has an added field's text changed, and a split's moved to its last part.
+fn sample_value(change: Change, is_twin: Bool, field: Int) -> Value? {
+  if field != if is_twin { change.new_fields.size - 1 } else { 0 } { return none }
+  :text(if is_twin and change.old_fields.is_empty() { "b" } else { "a" })
+}
+
+spec fn holds_sample(change: Change, is_twin: Bool, record: Record) -> Bool {
+  every field, name in change.new_fields {
+    record.get(name) == sample_value(change, is_twin, field)
+  }
+}
+
+spec fn are_twins(change: Change, one: Record, twin: Record) -> Bool {
+  (change.is_reversible or values_of(one, change.new_fields) != values_of(twin, change.new_fields))
+    and (if change.counterpart(:new_form, one, none) returns others { others is not none })
+    and (if change.counterpart(:new_form, twin, none) returns others { others is not none })
+    and if change.counterpart(:new_form, one, none) is some(a)
+        and change.counterpart(:new_form, twin, none) is some(b) {
+          a == b
+        }
+}
+
+proof fn samples_are_twins(change: Change, one: Record, twin: Record) {
+  require change.is_built_in(), holds_sample(change, false, one), holds_sample(change, true, twin)
+  claim are_twins(change, one, twin)
+
+  spec count = change.new_fields.size
+  if count > 0 {
+    prove values_of(one, change.new_fields)[0] is some(:text(_))
+    prove values_of(twin, change.new_fields)[count - 1] is some(:text(_))
+    prove every separator: Text {
+      joined(values_of(one, change.new_fields), separator) is some(bytes) and bytes == "a"
+    } by {
+      one_part_is_the_whole(values_of(one, change.new_fields), 0, separator)
+    }
+
+    prove every separator: Text {
+      change.old_fields.is_empty()
+        or (joined(values_of(twin, change.new_fields), separator) is some(bytes) and bytes == "a")
+    } by {
+      one_part_is_the_whole(values_of(twin, change.new_fields), count - 1, separator)
+    }
+  }
+}
+
+// Where it's on stop_old_writes, a save in that phase erases old values, of which there are some.
+pub proof fn going_back_from_stop_old_writes_can_lose_data(
+  plan: Plan,
+  record: Record,
+  before: Record,
+) {
+  require plan.changes.all(change => change.is_built_in())
+  require plan.point_of_no_return() != :switch_reads
+
+  claim plan.point_of_no_return() == :stop_old_writes
+  claim plan.changes.size > 0 and every change in plan.changes { change.old_fields.size > 0 }
+  claim if plan.write(:stop_old_writes, record, before) returns stored {
+    every name, _ in stored { not plan.has_field(:old_form, name) }
+  }
+}

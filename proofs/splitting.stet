@@ -30,3 +30,13 @@ proof fn missing_parts_add_nothing(parts: [Value?], from: Int, separator: Str) {
     missing_parts_add_nothing(parts[..parts.size - 1], from, separator)
   }
 }
+
+pub proof fn one_part_is_the_whole(parts: [Value?], only: Int, separator: Str) {
+  require 0 <= only < parts.size, every at, part in parts { at == only or part is none }
+  claim if parts[only] is some(:text(text)) {
+    joined(parts, separator) is some(bytes) and bytes == text
+  }
+
+  missing_parts_add_nothing(parts, only + 1, separator)
+  missing_parts_add_nothing(parts[..only], 0, separator)
+}
