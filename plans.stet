@@ -31,6 +31,7 @@ pub PlanError is Shown {
 // `fields` names every field that a record can have today. Without it, a misspelled old field would
 // look like one with no values, and a new field could overwrite one that's in use.
 pub fn Plan.new(fields: List<Text>, take changes: List<Change>) -> Plan fails PlanError {
+  claim succeeds == can_be_planned(fields, old changes)
   claim if succeeds { identical(result.changes, old changes) }
   claim if succeeds {
     (every name in result.old_fields { fields.has(name) })
@@ -64,9 +65,7 @@ pub fn Plan.new(fields: List<Text>, take changes: List<Change>) -> Plan fails Pl
 }
 
 fn add_once(edit changed: Set<Text>, fields: [Text]) fails PlanError {
-  claim if succeeds {
-    are_distinct(fields) and every name in fields { not (old changed).has(name) }
-  }
+  claim succeeds == (are_distinct(fields) and every name in fields { not (old changed).has(name) })
 
   claim if succeeds {
     every name: Text {
@@ -109,9 +108,26 @@ spec fn lists_fields(names: Set<Text>, changes: [Change], form: Form) -> Bool {
     and (every name in names {
       any change in changes { change.fields(form).has(name) }
     })
-    and every i in 0..changes.size {
-      every j in 0..i {
-        every name in changes[i].fields(form) { not changes[j].fields(form).has(name) }
-      }
+    and are_apart(changes, form)
+}
+
+spec fn are_apart(changes: [Change], form: Form) -> Bool {
+  every i in 0..changes.size {
+    every j in 0..i {
+      every name in changes[i].fields(form) { not changes[j].fields(form).has(name) }
     }
+  }
+}
+
+// Some field changes, the old ones exist, the new ones don't, and none is named twice.
+pub spec fn can_be_planned(fields: [Text], changes: [Change]) -> Bool {
+  (any change in changes { change.old_fields.size + change.new_fields.size > 0 })
+    and (every change in changes {
+      (every name in change.old_fields { fields.has(name) })
+        and (every name in change.new_fields { not fields.has(name) })
+        and are_distinct(change.old_fields)
+        and are_distinct(change.new_fields)
+    })
+    and are_apart(changes, :old_form)
+    and are_apart(changes, :new_form)
 }

@@ -124,12 +124,31 @@ pub fn going_back_from_switch_reads_can_lose_data(plan: Plan) -> ProofOnly<Bool>
     samples_are_twins(plan.changes[at], one, twin)
   }
 
+  prove any change in plan.changes { not change.is_reversible }
+  prove any change in plan.changes {
+    values_of(one, change.new_fields) != values_of(twin, change.new_fields)
+  }
+
+  prove every name: Text {
+    not plan.has_field(:old_form, name) or not (one.has(name) or twin.has(name))
+  }
+
   stored_one = plan.write(:switch_reads, one, none)
   stored_twin = plan.write(:switch_reads, twin, none)
   prove every at in 0..plan.changes.size {
     every name in plan.changes[at].old_fields { stored_one.get(name) == stored_twin.get(name) }
   } by {
     same_values(stored_one, stored_twin, plan.changes[at].old_fields)
+  }
+
+  prove every name: Text {
+    not plan.has_field(:old_form, name) or stored_one.get(name) == stored_twin.get(name)
+  }
+
+  prove every name: Text {
+    plan.has_field(:old_form, name)
+      or plan.has_field(:new_form, name)
+      or not (stored_one.has(name) or stored_twin.has(name))
   }
 
   kept_one = plan.read(:original, stored_one)
@@ -143,7 +162,7 @@ pub fn going_back_from_switch_reads_can_lose_data(plan: Plan) -> ProofOnly<Bool>
 
 // A record in the new form, with one text for each change.
 fn sample(plan: Plan, is_twin: Bool) -> Record {
-  claim every name in result.keys() { plan.has_field(:new_form, name) }
+  claim every name: Text { not result.has(name) or plan.has_field(:new_form, name) }
   claim every change in plan.changes { holds_sample(change, is_twin, result) }
 
   var record = Record()

@@ -5,6 +5,11 @@ pub data Step { phase: Phase, instruction: Text, is_point_of_no_return: Bool }
 
 // One step for each phase, in order.
 pub fn Plan.steps(self) -> List<Step> {
+  claim result.size == Phase.all.size
+  claim every at, step in result {
+    Int(step.phase) == at and step.is_point_of_no_return == (step.phase == @point_of_no_return())
+  }
+
   Phase.all.map(phase => Step {
     phase,
     instruction: @instruction(phase),
