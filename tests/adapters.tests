@@ -101,6 +101,15 @@ test "new code refuses a record whose new form is missing or stale" {
   expect plan.read(:backfill, stored) == record("mail=c@d")
 }
 
+test "a refusal names the change that caused it, and no other" {
+  plan = plan_of([add_tier(), dollars_to_cents(), rename_mail()])
+  expect plan.write(:write_both, record("dollars=lots"), none) fails :unconvertible(["dollars"])
+  expect plan.read(:switch_reads, record("tier=free,dollars=5")) fails :unconverted([
+    "dollars", "cents",
+  ])
+  expect plan.migrate(:backfill, record("tier=free,cents=500")) fails :only_in_new_form(["cents"])
+}
+
 fn shout(value: Value) -> Value? {
   if value is :text(text) { :text("{text}!") } else { none }
 }

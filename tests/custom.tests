@@ -1,0 +1,50 @@
+// The proofs don't cover a caller's own conversions, so this takes one with two fields on each side
+// through every call. Its fields are neither alike nor in alphabetical order.
+import expand_contract { Change, Plan, Values }
+import ./helpers { record }
+
+fn to_length(values: Values) -> Values? {
+  [some(:int(start)), some(:int(end))] = values else return none
+  [:int(start), :int(end - start)]
+}
+
+fn to_end(values: Values) -> Values? {
+  [some(:int(offset)), some(:int(length))] = values else return none
+  [:int(offset), :int(offset + length)]
+}
+
+fn spans() -> Plan {
+  change =
+    Change.custom(["start", "end"], ["offset", "length"], to_length, to_end, each(true, false))
+  Plan.new(["id", "start", "end"], [change])
+}
+
+test "a custom change gets its fields in the order that they were named" {
+  plan = spans()
+  older = record("id=1,start=3,end=10")
+  newer = record("id=1,offset=3,length=7")
+  both = record("id=1,start=3,end=10,offset=3,length=7")
+  expect plan.write(:write_both, older, none) == both
+  expect plan.write(:switch_reads, newer, none) == both
+  expect plan.migrate(:backfill, older) == both
+  expect plan.read(:backfill, both) == older and plan.read(:switch_reads, both) == newer
+  expect plan.migrate(:remove_old, both) == newer
+}
+
+test "one stale field makes a custom change unconverted" {
+  plan = spans()
+  stale = record("start=3,end=12,offset=3,length=7")
+  expect plan.state_of(:backfill, stale) == :unconverted
+  expect plan.read(:switch_reads, stale) fails :unconverted(["start", "end", "offset", "length"])
+  expect plan.migrate(:backfill, stale) == record("start=3,end=12,offset=3,length=9")
+}
+
+test "a custom change is shown missing fields, and may refuse them" {
+  plan = spans()
+  stored = record(each("start=3", "id=1"))
+  expect plan.state_of(:add_new, stored) == :unconvertible
+  expect plan.migrate(:backfill, stored) fails :unconvertible(["start", "end"])
+  expect plan.write(:switch_reads, record("length=7"), none) fails :unconvertible([
+    "offset", "length",
+  ])
+}
