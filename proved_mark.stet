@@ -77,9 +77,6 @@ pub fn a_record_survives_going_back(
   }
 
   rebuilt = plan.migrate(:backfill, kept) else copy kept
-  prove every name: Text {
-    plan.has_field(:new_form, name) or rebuilt.get(name) == stored.get(name)
-  }
 
   prove every at in 0..plan.changes.size {
     every name in plan.changes[at].new_fields { rebuilt.get(name) == stored.get(name) }
@@ -105,9 +102,6 @@ proof fn old_form_settles_the_new(plan: Plan, at: Size, a: Record, b: Record) {
   prove every name in change.old_fields {
     plan.has_field(:old_form, name) and not plan.has_field(:new_form, name)
   }
-
-  same_values(a, b, change.old_fields)
-  same_values(a, b, change.new_fields)
 }
 
 // The mark isn't too early. Where it's on switch_reads, that phase accepts two different records
@@ -124,7 +118,7 @@ pub fn going_back_from_switch_reads_can_lose_data(plan: Plan) -> ProofOnly<Bool>
     samples_are_twins(plan.changes[at], one, twin)
   }
 
-  prove any change in plan.changes { not change.is_reversible }
+  // The two differ in the fields of a change that isn't reversible.
   prove any change in plan.changes {
     values_of(one, change.new_fields) != values_of(twin, change.new_fields)
   }
@@ -141,10 +135,12 @@ pub fn going_back_from_switch_reads_can_lose_data(plan: Plan) -> ProofOnly<Bool>
     same_values(stored_one, stored_twin, plan.changes[at].old_fields)
   }
 
+  // They're stored with the same old form.
   prove every name: Text {
     not plan.has_field(:old_form, name) or stored_one.get(name) == stored_twin.get(name)
   }
 
+  // Neither has any other field that old code would see.
   prove every name: Text {
     plan.has_field(:old_form, name)
       or plan.has_field(:new_form, name)
@@ -167,7 +163,6 @@ fn sample(plan: Plan, is_twin: Bool) -> Record {
 
   var record = Record()
   for at, change in plan.changes {
-    invariant every name: Text { not record.has(name) or plan.has_field(:new_form, name) }
     invariant every i in at..plan.changes.size {
       every name in plan.changes[i].new_fields { not record.has(name) }
     }

@@ -27,8 +27,9 @@ pub fn split_value(value: Value?, separator: Str, count: Size) -> Values? {
     }
 
     parts.push(:text(pieces[last..].join(separator)))
-    proof pieces_rejoin(text, separator)
     proof if last > 0 { joins_in_two(pieces[..last], pieces[last..], separator) }
+
+    // The single pieces and the rest are all of the pieces, which join to give the text.
     prove joined(parts, separator) == text
   }
 

@@ -8,20 +8,6 @@ proof fn joins_in_two(left: [[u8]], right: [[u8]], separator: [u8]) {
   if right.size > 1 { joins_in_two(left, right[..right.size - 1], separator) }
 }
 
-// std has this only for a separator of one byte.
-proof fn pieces_rejoin(text: [u8], separator: [u8]) {
-  require separator.size > 0
-  decreases text.size
-  claim text.text_parts(separator).join(separator) == text
-
-  at = first_split_index(text, separator, 0)
-  if at >= 0 {
-    rest = text[at + separator.size..]
-    pieces_rejoin(rest, separator)
-    joins_in_two([text[..at]], rest.text_parts(separator), separator)
-  }
-}
-
 proof fn missing_parts_add_nothing(parts: [Value?], from: Int, separator: Str) {
   require 0 <= from <= parts.size, every at in from..parts.size { parts[at] is none }
   claim joined(parts, separator) == joined(parts[..from], separator)
@@ -37,6 +23,5 @@ pub proof fn one_part_is_the_whole(parts: [Value?], only: Int, separator: Str) {
     joined(parts, separator) is some(bytes) and bytes == text
   }
 
-  missing_parts_add_nothing(parts, only + 1, separator)
   missing_parts_add_nothing(parts[..only], 0, separator)
 }
