@@ -81,20 +81,47 @@ Each call on a record takes about a microsecond or two for a handful of fields.
 - If `migrate` fails with `:unconvertible`, correct that record's values. If it fails with `:only_in_new_form`, the record has new values and no old ones. Where those are left over from a rollback, `read` and `write` it in `backfill` to discard them.
 
 ## What's proved
-These hold for any record and any plan of the first five kinds of change, for calls that return. The laws are in proved.stet, and the rest are claims on the functions.
+These hold, for calls that return, for any record and any plan of the five built-in changes: rename, split, merge, add and drop. The laws are in proved.stet and its two parts, and the rest are claims on the functions.
 
-- Whatever a phase writes, that phase and its neighbors can read. A reader of the same form gets the same record, and a reader of the other gets values that agree with it under the change's conversions. A write is refused only if it has a field of the wrong form, or its other form can't be worked out.
-- The gate advances one phase at a time, and only when every listed copy is in the current one. It lets reads switch only if the counts are for this phase, add up to the total, and show nothing unconverted. With counts from `plan.count`, every record is then converted, and at `finished` none has old fields. A store that's ready is never held up.
-- Before the point of no return, no write adds anything to the new form that can't be worked out again from the old. For a reversible change in `switch_reads`, that's because each write checks it, and is refused otherwise.
+**Reading and writing**
+- Whatever a phase writes, that phase and its neighbors can read. A reader of the same form gets the same record, and a reader of the other gets the same data:
+  - A renamed field has the same value.
+  - For a split or a merge, the whole text is the parts that are present, even empty ones, joined by the separator. A text is cut at its first separators.
+  - An added field starts at its initial value, and a dropped one gets its filler in a new record.
+- A write is refused only for a field of the wrong form or, while both forms are written, for splitting or joining something that isn't text, or for leaving out an added field that has an initial value.
 - While both forms are written, saving a converted record without touching a change's fields leaves both of its forms as they were.
-- `migrate` never changes what its phase reads. Backfill leaves a record converted, and never overwrites a new form that was right, or that had no old form. Old fields are stripped only from a converted record.
 - Fields that the plan doesn't mention pass through `read`, `write` and `migrate` unchanged.
+- `read`, `write`, `migrate` and `state_of` never panic, unless memory runs out.
 
-The proofs take the conversions as given, apart from a rename's. These are only tested:
+**Migrating**
+- `migrate` never changes what its phase reads, and every phase can read a record that it returns.
+- Backfill leaves a record converted, and never overwrites a new form that was right, or that had no old form. It refuses a record only if it would have to erase such a form (`:only_in_new_form`), or if a change can't convert it (`:unconvertible`).
+- In `remove_old`, it strips the old fields from a record that's converted, and from no other.
 
-- The values that split, merge, add and drop produce, and plans that use your own conversions.
-- That the mark isn't too early, by an example of loss for each built-in change.
-- Whole rollouts, with two phases running at once and with rollbacks, against a hand-written model.
-- Which plans are refused, when `migrate` refuses a record, telling unconvertible records from unconverted ones, the wait before `write_both`, and the plan's wording.
+**The gate**
+- It advances one phase at a time, and only when every listed copy is in the current one. A store that's ready is never held up.
+- It lets double writing start only if the counts are for this phase, add up to the total, and show nothing unconvertible. With counts from `plan.count`, every record can then be loaded and saved again.
+- It lets reads switch only if such counts also show nothing unconverted. With counts from `plan.count`, every record is then converted, and at `finished` none has old fields.
+- `tally` adds one to the count that `state_of` names. A record is unconvertible if any one of its changes is unconverted and can't convert it.
 
-A few mistakes in calling code panic: an empty separator, a split or a merge with no parts, a negative count, and a custom conversion that returns the wrong number of items.
+**The point of no return**
+- It isn't too late. A record that's saved before it reads back the same after going back to the old form and backfilling again. Before it, `migrate` leaves the old form alone, and adds nothing that can't be worked out from that.
+- It isn't too early. If it's `switch_reads`, there are two records which that phase accepts and old code can't tell apart. If it's `stop_old_writes`, every save there erases the old form.
+- `steps` lists the phases in order, and marks that one alone.
+
+**Plans**
+- `Plan.new` accepts just those plans that change some field, whose old fields exist and new ones don't, and that name no field twice.
+
+### Where the proofs stop
+- Each is about one record, or one count of the store. They can't see whether you replace records atomically, list every copy, or count again after a rollback.
+- They cover code that uses the adapters. The original code may not, and can leave a stale new form after a rollback.
+- They leave out plans that use `convert` or `custom`.
+
+### Only tested
+- Plans with your own conversions, and that those aren't reversible by default.
+- Whole rollouts, with two phases running at once, rollbacks and original code that has no adapters, against a hand-written model.
+- Which error a refused plan gets, which fields a refusal names, which reason the gate gives, and all wording.
+
+### Checked at run time
+- A change that you call reversible is held to that on each write in `switch_reads`, which is refused if the old form can't hold it.
+- A few mistakes in calling code panic: an empty separator, a split or a merge with no parts, a negative count, and a custom conversion that returns the wrong number of items.
