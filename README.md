@@ -81,7 +81,7 @@ Each call on a record takes about a microsecond or two for a handful of fields.
 - If `migrate` fails with `:unconvertible`, correct that record's values. If it fails with `:only_in_new_form`, the record has new values and no old ones. Where those are left over from a rollback, `read` and `write` it in `backfill` to discard them.
 
 ## What's proved
-These hold, for calls that return, for any record and any plan of the five built-in changes: rename, split, merge, add and drop. The laws are in proved.stet and its two parts, and the rest are claims on the functions.
+These hold, for calls that return, for any record and any plan of the five built-in changes: rename, split, merge, add and drop. They hold for your own conversions too, with the exceptions under "Where the proofs stop". The laws are in proved.stet and its two parts, and the rest are claims on the functions.
 
 **Reading and writing**
 - Whatever a phase writes, that phase and its neighbors can read. A reader of the same form gets the same record, and a reader of the other gets the same data:
@@ -115,10 +115,10 @@ These hold, for calls that return, for any record and any plan of the five built
 ### Where the proofs stop
 - Each is about one record, or one count of the store. They can't see whether you replace records atomically, list every copy, or count again after a rollback.
 - They cover code that uses the adapters. The original code may not, and can leave a stale new form after a rollback.
-- They leave out plans that use `convert` or `custom`.
+- For `convert` and `custom`, they take your conversions as given. The same data then means what "converted" does in NOTES.md, and a write is also refused if your conversions can't give it both forms. Such a plan may panic, and its mark may be too early.
 
 ### Only tested
-- Plans with your own conversions, and that those aren't reversible by default.
+- That `convert` and `custom` pass the right values to the right conversion, and aren't reversible by default.
 - Whole rollouts, with two phases running at once, rollbacks and original code that has no adapters, against a hand-written model.
 - Which error a refused plan gets, which fields a refusal names, which reason the gate gives, and all wording.
 

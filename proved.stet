@@ -148,3 +148,18 @@ pub fn built_in_changes_never_panic(plan: Plan, phase: Phase, record: Record, re
   _ = plan.migrate(phase, record) catch _ {}
   _ = plan.state_of(phase, record)
 }
+
+// A proof has to hold for every function that's stored outside the tests, and this stores one that
+// can give any answer to any values. So each law that doesn't ask for built-in changes also covers
+// a caller's own conversions.
+pub fn any_custom_change(
+  from: List<Text>,
+  to: List<Text>,
+  forward: Map<Values, Values>,
+  backward: Map<Values, Values>,
+  is_reversible: Bool,
+) -> Change {
+  Change.custom(from, to, look_up(_, forward), look_up(_, backward), is_reversible)
+}
+
+fn look_up(values: Values, answers: Map<Values, Values>) -> Values? { answers.get(values) }
