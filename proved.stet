@@ -104,6 +104,54 @@ pub proof fn reads_switch_only_when_converted(
   }
 }
 
+// After a rollback, code with no adapters may have changed a record's old form, and left the new
+// one that was written for `earlier`. If the gate lets double writing start again, backfill leaves
+// the record with the new form of what it holds now. This returns none if either of them refused.
+pub fn backfill_leaves_nothing_stale(
+  plan: Plan,
+  running: [Phase],
+  store: [Record],
+  which: Size,
+  earlier: Record,
+  at: Size,
+) -> Record? {
+  require which < store.size, at < plan.changes.size
+
+  spec change = plan.changes[at]
+
+  require plan.changes[at].counterpart(:old_form, earlier, none)
+    == values_of(store[which], plan.changes[at].new_fields)
+
+  claim if result is some(after) {
+    values_of(after, change.new_fields) == change.counterpart(:old_form, store[which], none)
+  }
+
+  if Phase.add_new.check_advance(running, plan.count(:add_new, store)) is :wait(_) { return none }
+  stored = store[which]
+
+  // This call shows the prover what the count found out about this record.
+  _ = plan.state_of(:add_new, stored)
+  migrated = plan.migrate(:backfill, stored) catch _ { return none }
+  backfilled = migrated else copy stored
+  prove every name in change.old_fields {
+    plan.has_field(:old_form, name) and not plan.has_field(:new_form, name)
+  }
+
+  proof same_values(backfilled, stored, change.old_fields)
+  proof if change.is_built_in() and change.is_converted(stored) {
+    a_built_in_leftover_that_agrees_is_right(change, earlier, stored)
+  }
+
+  backfilled
+}
+
+proof fn a_built_in_leftover_that_agrees_is_right(change: Change, earlier: Record, stored: Record) {
+  require change.is_built_in(), change.is_converted(stored)
+  require change.counterpart(:old_form, earlier, none) == values_of(stored, change.new_fields)
+
+  claim change.counterpart(:old_form, stored, none) == values_of(stored, change.new_fields)
+}
+
 // If the gate lets the plan finish on a count of the store, the old fields can be dropped.
 pub proof fn finishes_only_when_clean(plan: Plan, phase: Phase, running: [Phase], store: [Record]) {
   claim if plan.count(phase, store) returns counts

@@ -1,6 +1,6 @@
 // The original code may have no adapters. After a rollback it then changes the old fields, and
 // leaves the new ones as they were.
-import expand_contract { Change, Phase, Plan, Record, Value }
+import expand_contract { Change, Phase, Plan, Record, Value, Values }
 import ./helpers { record }
 
 fn may_advance(plan: Plan, phase: Phase, stored: Record) -> Bool {
@@ -42,4 +42,36 @@ test "a stale value that happens to convert back isn't what new code reads" {
 
   stored["celsius"] = :int(0)
   expect roll_forward(plan, stored) == record("fahrenheit=32")
+}
+
+// A field holds 1 or 2, and 0 stands for a missing one. A table says what each of those converts
+// to, so it may be lossy or partial, and needn't undo the table for the other direction.
+type Code = Int where 0 <= it <= 2
+type Table = [Code?; 3]
+
+fn holding(field: Str, code: Int) -> Record {
+  record(if code == 0 { "" } else { "{field}={code}" })
+}
+
+fn by_table(values: Values, answers: Table) -> Values? {
+  answer = try answers[if values[0] is some(:int(code)) { code } else { 0 }]
+  value: Value? = if answer == 0 { none } else { :int(answer) }
+  [value]
+}
+
+test "new code reads what the old form converts to, whatever was left behind" (
+  forward: Table,
+  backward: Table,
+  is_reversible: Bool,
+) {
+  change = Change.custom(["a"], ["b"], by_table(_, forward), by_table(_, backward), is_reversible)
+  plan = Plan.new(["a"], [change])
+  for now, converted in forward {
+    expected = converted else continue
+    for left in 0..3 {
+      var stored = holding("a", now)
+      for name, value in holding("b", left) { stored[name] = value }
+      expect roll_forward(plan, stored) == holding("b", expected)
+    }
+  }
 }
