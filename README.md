@@ -78,6 +78,7 @@ Each call on a record takes about a microsecond or two for a handful of fields.
 - Load and replace each record in one transaction, or by compare-and-swap, in the service and in the migration job. Store the whole result, and clear the fields that it leaves out.
 - List every live copy and job in `running`. Count only after they've all reached the phase, and count again after a rollback.
 - Go back one phase at a time, and never to a phase that reads the old form once any copy has run the point of no return.
+- If a record counts as `:unconvertible` in `add_new`, correct its values and save it in that phase. After a rollback, saving it may be enough, since that discards a stale new form which backfill couldn't tell from a right one.
 - If `migrate` fails with `:unconvertible`, correct that record's values. If it fails with `:only_in_new_form`, the record has new values and no old ones. Where those are left over from a rollback, `read` and `write` it in `backfill` to discard them.
 
 ## What's proved
@@ -96,13 +97,14 @@ These hold, for calls that return, for any record and any plan of the five built
 **Migrating**
 - `migrate` never changes what its phase reads, and every phase can read a record that it returns.
 - Backfill leaves a record converted, and never overwrites a new form that was right, or that had no old form. It refuses a record only if it would have to erase such a form (`:only_in_new_form`), or if a change can't convert it (`:unconvertible`).
+- Code with no adapters may change a record's old form after a rollback, and leave its new one. Once the gate has let double writing start again, backfill leaves that record with the new form of what it now holds, or refuses it.
 - In `remove_old`, it strips the old fields from a record that's converted, and from no other.
 
 **The gate**
 - It advances one phase at a time, and only when every listed copy is in the current one. A store that's ready is never held up.
 - It lets double writing start only if the counts are for this phase, add up to the total, and show nothing unconvertible. With counts from `plan.count`, every record can then be loaded and saved again.
 - It lets reads switch only if such counts also show nothing unconverted. With counts from `plan.count`, every record is then converted, and at `finished` none has old fields.
-- `tally` adds one to the count that `state_of` names. A record is unconvertible if any one of its changes is unconverted and can't convert it.
+- `tally` adds one to the count that `state_of` names. A record is unconvertible if any one of its changes is unconverted and can't convert it, or if double writing hasn't started and it has a new form that only your `backward` conversion matches with the old.
 
 **The point of no return**
 - It isn't too late. A record that's saved before it reads back the same after going back to the old form and backfilling again. Before it, `migrate` leaves the old form alone, and adds nothing that can't be worked out from that.
@@ -114,7 +116,7 @@ These hold, for calls that return, for any record and any plan of the five built
 
 ### Where the proofs stop
 - Each is about one record, or one count of the store. They can't see whether you replace records atomically, list every copy, or count again after a rollback.
-- They cover code that uses the adapters. The original code may not, and can leave a stale new form after a rollback.
+- They cover code that uses the adapters, which only `original` may do without.
 - For `convert` and `custom`, they take your conversions as given. The same data then means what "converted" does in NOTES.md, and a write is also refused if your conversions can't give it both forms. Such a plan may panic, and its mark may be too early.
 
 ### Only tested

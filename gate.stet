@@ -4,7 +4,7 @@ part of phases
 pub data Counts {
   phase: Phase,  // The phase that every copy of the service was running when the count began.
   total: Size,  // How many records the store holds. It shows whether a scan stopped short.
-  unconvertible: Size = 0,  // Unconverted, with values that someone has to correct first.
+  unconvertible: Size = 0,  // Has values that someone has to correct before it's converted.
   unconverted: Size = 0,  // The new form is missing or stale, and can be worked out.
   both_forms: Size = 0,  // Converted, and still has old fields.
   new_only: Size = 0,  // Converted, and has no old fields.

@@ -1,7 +1,7 @@
 // The original code may have no adapters. After a rollback it then changes the old fields, and
 // leaves the new ones as they were.
 import expand_contract { Change, Phase, Plan, Record, Value, Values }
-import ./helpers { record }
+import ./helpers { add_tier, dollars_to_cents, plan_of, record, split_name }
 
 fn may_advance(plan: Plan, phase: Phase, stored: Record) -> Bool {
   phase.check_advance([phase], plan.count(phase, [stored])) is :advance(_)
@@ -42,6 +42,24 @@ test "a stale value that happens to convert back isn't what new code reads" {
 
   stored["celsius"] = :int(0)
   expect roll_forward(plan, stored) == record("fahrenheit=32")
+}
+
+test "such a leftover holds up double writing, and no later phase" {
+  plan = Plan.new(["celsius"], [Change.convert("celsius", "fahrenheit", to_fahrenheit, to_celsius)])
+  stored = record("celsius=0,fahrenheit=33")
+  expect plan.state_of(each(Phase.original, Phase.add_new), stored) == :unconvertible
+  expect Phase.add_new.check_advance([:add_new], plan.count(:add_new, [stored]))
+    == :wait(:unconvertible_records(1))
+
+  // From here on it may be new code's work.
+  expect plan.state_of(each(Phase.backfill, Phase.switch_reads), stored) == :both_forms
+  expect plan.migrate(:backfill, stored) is none
+}
+
+test "a leftover that's right, or that backfill will replace, holds up nothing" {
+  plan = plan_of([dollars_to_cents(), split_name(), add_tier()])
+  line = each("dollars=5,cents=500", "dollars=6,cents=500", "name=A B C,first=A B,last=C,tier=team")
+  expect may_advance(plan, :add_new, record(line))
 }
 
 // A field holds 1 or 2, and 0 stands for a missing one. A table says what each of those converts
