@@ -1,11 +1,22 @@
 // Takes a small table of users through a plan that splits one field and renames another.
-import expand_contract { Change, Phase, Plan, Record }
+import expand_contract { Change, Phase, Plan, Record, Value }
 
 fn user(name: Str, mail: Str) -> Record {
   Map.of_pairs([("name", :text(name)), ("mail", :text(mail))])
 }
 
-fn in_words(record: Record) -> Text { record.map((name, value) => "{name}={value}").join(" ") }
+fn value_in_words(value: Value) -> Text {
+  match value {
+    :text(text) => text
+    :int(number) => "{number}"
+    :bool(flag) => "{flag}"
+    :other(bytes) => bytes.size.with_noun("byte", "bytes")
+  }
+}
+
+fn in_words(record: Record) -> Text {
+  record.map((name, value) => "{name}={value_in_words(value)}").join(" ")
+}
 
 // In a real store, each record has to be read and replaced in one transaction.
 fn migrate_all(plan: Plan, phase: Phase, edit users: List<Record>) {

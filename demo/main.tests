@@ -25,8 +25,8 @@ test "the demo prints its plan, waits for each job, and ends with the new form" 
       waiting: 1 record left with old fields
     finished: Ada is stored as first, last, email
 
-    first=text("Ada") last=text("King") email=text("ada@example.org")
-    first=text("Cher") email=text("cher@example.org")
+    first=Ada last=King email=ada@example.org
+    first=Cher email=cher@example.org
 
     """
 }
