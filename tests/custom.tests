@@ -48,3 +48,10 @@ test "a custom change is shown missing fields, and may refuse them" {
     "offset", "length",
   ])
 }
+
+fn refuse(_values: Values) -> Values? { none }
+
+test "a refusal names a field, even if the change has none in the writer's form" {
+  plan = Plan.new(["id", "fax"], [Change.custom(["fax"], [], refuse, refuse)])
+  expect plan.write(:switch_reads, record("id=1"), none) fails :unconvertible(["fax"])
+}
