@@ -1,6 +1,6 @@
-// The proofs don't cover a caller's own conversions, so this takes one with two fields on each side
-// through every call. Its fields are neither alike nor in alphabetical order.
-import expand_contract { Change, Plan, Values }
+// The proofs take a caller's own conversions as given, so this takes one with two fields on each
+// side through every call. Its fields are neither alike nor in alphabetical order.
+import expand_contract { Change, Phase, Plan, Values }
 import ./helpers { record }
 
 fn to_length(values: Values) -> Values? {
@@ -54,4 +54,17 @@ fn refuse(_values: Values) -> Values? { none }
 test "a refusal names a field, even if the change has none in the writer's form" {
   plan = Plan.new(["id", "fax"], [Change.custom(["fax"], [], refuse, refuse)])
   expect plan.write(:switch_reads, record("id=1"), none) fails :unconvertible(["fax"])
+}
+
+test "every refusal names some fields, all of them from the change that refused" {
+  from = List.filled_by(each(0..=2), at => "old{at}")
+  to = List.filled_by(each(0..=2), at => "new{at}")
+  if from.is_empty() and to.is_empty() { return }
+
+  changes: List<Change> = [Change.drop("fax"), Change.custom(from, to, refuse, refuse)]
+  plan = Plan.new(["fax", "old0", "old1"], changes)
+  phase = each(Phase.write_both, Phase.backfill, Phase.switch_reads)
+  expect plan.write(phase, record(""), none) fails :unconvertible(names)
+    and not names.is_empty()
+    and names.all(name => from.has(name) or to.has(name))
 }
