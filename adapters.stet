@@ -93,8 +93,8 @@ pub fn Plan.write(self, phase: Phase, record: Record, replacing: read Record?) -
 
     invariant every i in 0..at { holds_both(@changes[i], form, record, replacing, stored) }
 
-    values =
-      change.counterpart(form, record, replacing) else fail :unconvertible(change.fields(form))
+    values = change.counterpart(form, record, replacing)
+      else fail :unconvertible(change.naming_fields(form))
     put_values(edit stored, change.fields(form.other()), values)
   }
 

@@ -100,6 +100,11 @@ internal fn Change.fields(self, form: Form) -> [Text] {
   if form == :old_form { @old_fields } else { @new_fields }
 }
 
+// The fields that tell a person which change this is: those of that form, if it has any.
+internal fn Change.naming_fields(self, form: Form) -> [Text] {
+  @fields(if @fields(form).is_empty() { form.other() } else { form })
+}
+
 // Whether a stored record says the same thing in both forms. Records carry no version mark, so this
 // is how a converted one is told from one whose new form is missing or stale.
 internal fn Change.is_converted(self, stored: Record) -> Bool {
