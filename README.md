@@ -90,6 +90,7 @@ These hold, for calls that return, for any record and any plan of the five built
   - For a split or a merge, the whole text is the parts that are present, even empty ones, joined by the separator. A text is cut at its first separators.
   - An added field starts at its initial value, and a dropped one gets its filler in a new record.
 - A write is refused only for a field of the wrong form or, while both forms are written, for splitting or joining something that isn't text, or for leaving out an added field that has an initial value.
+- A save stores no new field before `write_both`, and no old field from `stop_old_writes` on. In the phases between, it leaves the record converted.
 - While both forms are written, saving a converted record without touching a change's fields leaves both of its forms as they were.
 - Fields that the plan doesn't mention pass through `read`, `write` and `migrate` unchanged.
 - `read`, `write`, `migrate` and `state_of` never panic, unless memory runs out.

@@ -162,6 +162,23 @@ pub proof fn finishes_only_when_clean(plan: Plan, phase: Phase, running: [Phase]
   }
 }
 
+// The service goes on saving while the store is counted and its schema changes. No save needs a
+// field that may not be there, or undoes what a count has found. This names the phases, so that it
+// doesn't rest on their table.
+pub proof fn saving_suits_the_phase(plan: Plan, phase: Phase, record: Record, replacing: Record?) {
+  claim if plan.write(phase, record, replacing) returns stored {
+    match phase {
+      :original | :add_new => every name, _ in stored { not plan.has_field(:new_form, name) }
+      :write_both | :backfill | :switch_reads => every change in plan.changes {
+        change.is_converted(stored)
+      }
+      :stop_old_writes | :remove_old | :finished => every name, _ in stored {
+        not plan.has_field(:old_form, name)
+      }
+    }
+  }
+}
+
 // While both forms are written, a writer that leaves a change's fields alone leaves both its forms
 // alone.
 pub proof fn saving_keeps_the_other_form(
