@@ -80,6 +80,7 @@ Each call on a record takes about a microsecond or two for a handful of fields.
 - Go back one phase at a time, and never to a phase that reads the old form once any copy has run the point of no return.
 - If a record counts as `:unconvertible` in `add_new`, correct its values and save it in that phase. After a rollback, saving it may be enough, since that discards a stale new form which backfill couldn't tell from a right one.
 - If `migrate` fails with `:unconvertible`, correct that record's values. If it fails with `:only_in_new_form`, the record has new values and no old ones. Where those are left over from a rollback, `read` and `write` it in `backfill` to discard them.
+- If a record turns up unconverted after reads have switched, as when an unlisted job wrote it, that phase's `migrate` won't convert it. Call `migrate(:backfill, stored)` on that record alone, which takes its old form to be right.
 
 ## What's proved
 These hold, for calls that return, for any record and any plan of the five built-in changes: rename, split, merge, add and drop. They hold for your own conversions too, with the exceptions under "Where the proofs stop". The laws are in proved.stet and its two parts, and the rest are claims on the functions.
