@@ -129,6 +129,8 @@ pub fn going_back_from_switch_reads_can_lose_data(plan: Plan) -> ProofOnly<Bool>
 
   stored_one = plan.write(:switch_reads, one, none)
   stored_twin = plan.write(:switch_reads, twin, none)
+
+  // Each change converts the two back to the same values.
   prove every at in 0..plan.changes.size {
     every name in plan.changes[at].old_fields { stored_one.get(name) == stored_twin.get(name) }
   } by {

@@ -23,5 +23,6 @@ pub proof fn one_part_is_the_whole(parts: [Value?], only: Int, separator: Str) {
     joined(parts, separator) is some(bytes) and bytes == text
   }
 
+  // The parts before it are missing, so no separator comes first.
   missing_parts_add_nothing(parts[..only], 0, separator)
 }
