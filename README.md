@@ -97,7 +97,7 @@ These hold, for calls that return, for any record and any plan of the five built
 - `read`, `write`, `migrate` and `state_of` never panic, unless memory runs out.
 
 **Migrating**
-- `migrate` never changes what its phase reads, and every phase can read a record that it returns.
+- `migrate` never changes what its phase reads, and no phase's `read` refuses a record that it returns. Once that's been stripped, code that reads the old form sees none of its old fields.
 - Backfill leaves a record converted, and never overwrites a new form that was right, or that had no old form. It refuses a record only if it would have to erase such a form (`:only_in_new_form`), or if a change can't convert it (`:unconvertible`).
 - Code with no adapters may change a record's old form after a rollback, and leave its new one. Once the gate has let double writing start again, backfill leaves that record with the new form of what it now holds, or refuses it.
 - In `remove_old`, it strips the old fields from a record that's converted, and from no other.
@@ -124,6 +124,7 @@ These hold, for calls that return, for any record and any plan of the five built
 ### Only tested
 - That `convert` and `custom` pass the right values to the right conversion, and aren't reversible by default.
 - Whole rollouts, with two phases running at once, rollbacks and original code that has no adapters, against a hand-written model.
+- That the example above and the demo work in a program that has added the package.
 - Which error a refused plan gets, which fields a refusal names, which reason the gate gives, and all wording.
 
 ### Checked at run time
