@@ -100,7 +100,7 @@ These hold, for calls that return, for any record and any plan of the five built
 - `migrate` never changes what its phase reads, and no phase's `read` refuses a record that it returns. Once that's been stripped, code that reads the old form sees none of its old fields.
 - Backfill leaves a record converted, and never overwrites a new form that was right, or that had no old form. It refuses a record only if it would have to erase such a form (`:only_in_new_form`), or if a change can't convert it (`:unconvertible`).
 - Code with no adapters may change a record's old form after a rollback, and leave its new one. Once the gate has let double writing start again, backfill leaves that record with the new form of what it now holds, or refuses it.
-- In `remove_old`, it strips the old fields from a record that's converted, and from no other.
+- In `remove_old`, `migrate` strips the old fields from a record that's converted, and from no other.
 
 **The gate**
 - It advances one phase at a time, and only when every listed copy is in the current one. A store that's ready is never held up.
