@@ -1,5 +1,5 @@
 // The package's rules, as laws about its real calls. This file is only here for its proofs.
-part proved_changes, proved_mark
+part proved_changes, proved_mark, proved_saving
 
 import ./changes { Change, Separator }
 import ./phases { Form, Phase }

@@ -1,7 +1,7 @@
 // A copy that writes one form runs beside one that writes both, and mustn't store what that one
 // can't save.
 import expand_contract { Change, Phase, Plan, Record, Value }
-import ./helpers { add_tier, plan_of, record, rename_mail, split_name }
+import ./helpers { add_tier, drop_fax, merge_address, plan_of, record, rename_mail, split_name }
 
 fn zip_to_number(value: Value) -> Value? {
   :text(digits) = value else return none
@@ -12,9 +12,12 @@ fn zip_to_text(value: Value) -> Value? {
   if value is :int(number) and number >= 0 { :text("{number}") } else { none }
 }
 
+fn convert_zip() -> Change {
+  Change.convert("zip", "zip_number", zip_to_number, zip_to_text)
+}
+
 fn zip_plan() -> Plan {
-  zip = Change.convert("zip", "zip_number", zip_to_number, zip_to_text)
-  Plan.new(["id", "zip", "mail"], [rename_mail(), zip])
+  Plan.new(["id", "zip", "mail"], [rename_mail(), convert_zip()])
 }
 
 fn customer(zip: Str, mail: Str = "a@x") -> Record {
@@ -63,4 +66,63 @@ test "stop_old_writes stores only parts that switch_reads can join" {
   expect stored == record("first=Mary Ann,last=Lee")
   expect plan.write(:switch_reads, plan.read(:switch_reads, stored), stored)
     == record("first=Mary Ann,last=Lee,name=Mary Ann Lee")
+}
+
+type Content = missing | digits | words | number
+
+fn Content.value(self) -> Value? {
+  match self {
+    :missing => none
+    :digits => :text("12345")
+    :words => :text("N1 9GU")
+    :number => :int(7)
+  }
+}
+
+// Whether a field's value can be written in both forms. This is worked out by hand.
+fn fits(field: Str, value: Value?) -> Bool {
+  match field {
+    "zip" => value is none or value == Content.digits.value()
+    "zip_number" => value is not some(:text(_))
+    "name" | "first" | "last" | "street" | "town" | "address" => value is not some(:int(_))
+    "tier" => value is not none
+    else => true
+  }
+}
+
+data Edit { is_by_later_phase: Bool, change: u8, field: u8, content: Content }
+
+test "of two neighbors that edit a record, only the one that brings in a bad value is refused" (
+  edits: List<Edit>,
+) {
+  plan = Plan.new(
+    ["zip", "mail", "name", "street", "town", "fax"],
+    [rename_mail(), convert_zip(), split_name(), merge_address(), add_tier(), drop_fax()],
+  )
+
+  for earlier in Phase.all {
+    later = earlier.next() else continue
+    var stored =
+      plan.write(earlier, record(if earlier.reads == :old_form { "" } else { "tier=a" }), none)
+    for step in edits {
+      phase = if step.is_by_later_phase { later } else { earlier }
+      change = plan.changes[step.change % plan.changes.size]
+      fields = if phase.reads == :old_form { change.old_fields } else { change.new_fields }
+      if fields.is_empty() { continue }
+
+      field = fields[step.field % fields.size]
+      var edited = plan.read(phase, stored)
+      is_changed = edited.get(field) != step.content.value()
+      edited.swap_remove(field)
+      if step.content.value() is some(value) { edited[field] = value }
+
+      is_checked = phase is not :original | :remove_old | :finished
+      if is_checked and is_changed and fields.any(name => not fits(name, edited.get(name))) {
+        expect plan.write(phase, edited, stored) fails :unconvertible(names) and names == fields
+      } else {
+        stored = plan.write(phase, edited, stored)
+        expect plan.read(phase, stored) == edited
+      }
+    }
+  }
 }
