@@ -3,7 +3,7 @@
 ## Open questions about the spec
 - **Going back to where?** The spec marks "the first phase from which going back would lose data". One step back is always readable, by rule 1. So the mark is taken to mean going back to code that knows only the old form, and it stays passed once any copy has run that phase.
 - **Which counts?** The spec doesn't say. Counts are of records in each state, with the store's total and the phase that they were taken in. Counts can't show a copy of the service that lags behind, so the gate also asks which phases are running.
-- **Must a neighbor be able to save, too?** The spec asks only that it can read. `add_new` and `stop_old_writes` accept values that can't be written in both forms, such as a cleared field that has an initial value. A copy in `write_both` or `switch_reads` then reads that record, and can't save it until that value is changed. The alternative is to let it save such a record in one form, if it left those fields alone.
+- **What if a caller's conversion can't take its own result back?** A save in `stop_old_writes` isn't refused for values that it leaves as they're stored, and it erases the old form. If `backward` refuses such a value, or gives one that doesn't agree with it, a copy in `switch_reads` could save that record before and can't afterward. The save brings in no value, so rule 7 allows it, and no built-in change can do it. The alternative is for that save to keep the record's old fields.
 - **May a merge move a value to another part?** It skips missing parts. So a record with only a town merges to "Ely", and if new code changes that to "Rye", old code sees a street of that name and no town. The text is all there, so merge counts as reversible. The alternative is to keep a separator for each missing part, as in "/Ely".
 - **Should the gate distrust its caller more?** It takes an empty `running` for a stopped service, though a failed lookup may look the same. And it accepts counts from an earlier pass through the same phase, before a rollback. The alternatives are to refuse an empty list, and to have counts name the deployment that they were taken in.
 
@@ -14,13 +14,15 @@
 4. Backfill never erases a new form that's right, or that has no old form beside it. The old form is stripped only from a converted record.
 5. While both forms are written, old code that saves a converted record doesn't wipe out what new code put there, unless it changed one of that change's fields. Earlier phases store no new form.
 6. Fields that the plan doesn't mention are never touched.
+7. No save brings in a value that stops a copy in a neighboring phase from saving that record.
+8. Once a count has let double writing start, no save in `add_new` makes a record unconvertible.
 
 ## Other rules
 - Every plan has all eight phases, even where one has nothing to do, as backfill in a plan that only drops fields.
 - A new field needs a name that the record doesn't have, and a field can be in only one change. Changing a type in place, swapping names or chaining changes takes two plans.
 - Records carry no version mark. One is converted if its old form converts to its new form. If the change isn't reversible, it's also converted if its new form has a value and converts back to the old. With a caller's own conversion a stale value can do that too, so before `write_both` such a record counts as unconvertible.
 - Once reads have switched, a record with no old fields counts as converted, and `read` refuses one whose old fields disagree with its new ones. Reading the old form never fails.
-- While both forms are written, `write` refuses values that can't be written in both. So an added field that has an initial value can't be left out until old writes stop.
+- An added field that has an initial value can't be left out of a new record, or cleared, until `remove_old`.
 - Split and merge convert only text. A missing field splits into missing fields, and a merge skips missing parts.
 - A caller's own conversion is taken not to be reversible unless it says so, which may put the mark a phase early.
 - A copy that's ahead holds up the gate, as one that's behind does.

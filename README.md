@@ -46,6 +46,8 @@ demo/main.stet takes a small table through every phase.
 
 Your code works with records in the form that its phase reads. `plan.point_of_no_return()` is the first phase from which going back to the old form would lose data. That's `stop_old_writes` if every change is reversible, and otherwise `switch_reads`.
 
+**Values have to fit both forms from `add_new` to `stop_old_writes`,** including those two. They store only one form, but run beside a phase that writes both. So `add_new` refuses what `write_both` would refuse in a new record, and `stop_old_writes` what `switch_reads` would, with the same error. They skip a change if the save replaces a record and leaves all of that change's fields as they're stored, or still missing. So a bad value from `original` or `remove_old` doesn't block other edits there.
+
 ## The changes
 
 | `Change.` | What it does | Reversible |
@@ -83,14 +85,16 @@ Each call on a record takes about a microsecond or two for a handful of fields.
 - If a record turns up unconverted after reads have switched, as when an unlisted job wrote it, that phase's `migrate` won't convert it. Call `migrate(:backfill, stored)` on that record alone, which takes its old form to be right.
 
 ## What's proved
-These hold, for calls that return, for any record and any plan of the five built-in changes: rename, split, merge, add and drop. They hold for your own conversions too, with the exceptions under "Where the proofs stop". The laws are in proved.stet and its two parts, and the rest are claims on the functions.
+These hold, for calls that return, for any record and any plan of the five built-in changes: rename, split, merge, add and drop. They hold for your own conversions too, with the exceptions under "Where the proofs stop". The laws are in proved.stet and its three parts, and the rest are claims on the functions.
 
 **Reading and writing**
 - Whatever a phase writes, that phase and its neighbors can read. A reader of the same form gets the same record, and a reader of the other gets the same data:
   - A renamed field has the same value.
   - For a split or a merge, the whole text is the parts that are present, even empty ones, joined by the separator. A text is cut at its first separators.
   - An added field starts at its initial value, and a dropped one gets its filler in a new record.
-- A write is refused only for a field of the wrong form or, while both forms are written, for splitting or joining something that isn't text, or for leaving out an added field that has an initial value.
+- A write is refused only for a field of the wrong form or, from `add_new` to `stop_old_writes`, for splitting or joining something that isn't text, or for leaving out an added field that has an initial value. In those two phases, it's never refused for a change whose fields it leaves as they're stored.
+- After a save, that phase and its neighbors can load the record and save it again. The one exception is a save in `add_new` or `stop_old_writes` that found bad values stored and left them, which stop a neighbor that writes both forms. A neighbor that could save the record before still can.
+- If a record doesn't count as unconvertible in `add_new`, no save in `add_new` or `write_both` makes it so, and neither creates one that does.
 - A save stores no new field before `write_both`, and no old field from `stop_old_writes` on. In the phases between, it leaves the record converted.
 - While both forms are written, saving a converted record without touching a change's fields leaves both of its forms as they were.
 - Fields that the plan doesn't mention pass through `read`, `write` and `migrate` unchanged.
@@ -119,14 +123,15 @@ These hold, for calls that return, for any record and any plan of the five built
 ### Where the proofs stop
 - Each is about one record, or one count of the store. They can't see whether you replace records atomically, list every copy, or count again after a rollback.
 - They cover code that uses the adapters, which only `original` may do without.
-- For `convert` and `custom`, they take your conversions as given. The same data then means what "converted" does in NOTES.md, and a write is also refused if your conversions can't give it both forms. Such a plan may panic, and its mark may be too early.
+- For `convert` and `custom`, they take your conversions as given. The same data then means what "converted" does in NOTES.md, and a write is also refused if your conversions can't give it both forms. Such a plan may panic, and its mark may be too early. And if `backward` can't take back a value that `forward` gave, `switch_reads` can no longer save that record once `stop_old_writes` has erased its old form.
 
 ### Only tested
 - That `convert` and `custom` pass the right values to the right conversion, and aren't reversible by default.
 - Whole rollouts, with two phases running at once, rollbacks and original code that has no adapters, against a hand-written model.
+- Two neighbors that take turns editing a record, with good and bad values, against a hand-written list of what fits.
 - That the example above and the demo work in a program that has added the package.
 - Which error a refused plan gets, which fields a refusal names, which reason the gate gives, and all wording.
 
 ### Checked at run time
-- A change that you call reversible is held to that on each write in `switch_reads`, which is refused if the old form can't hold it.
+- A change that you call reversible is held to that on each write in `switch_reads` or `stop_old_writes` that creates a record or changes those fields, which is refused if the old form can't hold it.
 - A few mistakes in calling code panic: an empty separator, a split or a merge with no parts, a negative count, and a custom conversion that returns the wrong number of items.

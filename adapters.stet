@@ -43,6 +43,7 @@ pub fn Plan.read(self, phase: Phase, stored: Record) -> Record fails RecordError
 }
 
 // Returns the whole record to store. `replacing` is what's stored now, or none for a new record.
+// From add_new to stop_old_writes, it refuses to bring in values that don't fit both forms.
 pub fn Plan.write(self, phase: Phase, record: Record, replacing: read Record?) -> Record
     fails RecordError {
   claim if succeeds {
@@ -58,7 +59,9 @@ pub fn Plan.write(self, phase: Phase, record: Record, replacing: read Record?) -
   claim fails
     == (@has_form(phase.reads.other(), record)
       or (phase.writes_both
-        and any change in @changes { change.counterpart(phase.reads, record, replacing) is none }))
+        and any change in @changes { change.counterpart(phase.reads, record, replacing) is none })
+      or (phase is :add_new | :stop_old_writes
+        and any change in @changes { change.brings_in_bad_values(phase.reads, record, replacing) }))
   claim if fails and not @has_form(phase.reads.other(), record) {
     fails :unconvertible(_) and any change in @changes {
       change.counterpart(phase.reads, record, replacing) returns _
@@ -78,6 +81,15 @@ pub fn Plan.write(self, phase: Phase, record: Record, replacing: read Record?) -
   form = phase.reads
   for name, _ in record {
     if @has_field(form.other(), name) { fail :unexpected_field(name) }
+  }
+
+  // A neighbor that writes both forms couldn't save this record again if it held such values.
+  if phase.must_fit_both and not phase.writes_both {
+    for change in @changes {
+      if change.brings_in_bad_values(form, record, replacing) {
+        fail :unconvertible(change.naming_fields(form))
+      }
+    }
   }
 
   var stored = copy record

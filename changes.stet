@@ -184,6 +184,27 @@ internal fn Change.counterpart(
   if @agree(old_values, values) { old_values } else { none }
 }
 
+// Whether a save in `form` has values for this change that couldn't be written in both forms of a
+// new record, and that aren't stored already.
+internal fn Change.brings_in_bad_values(
+  self,
+  form: Form,
+  record: Record,
+  replacing: read Record?,
+) -> Bool {
+  spec is_as_stored = replacing is some(before)
+    and every name in @fields(form) { record.get(name) == before.get(name) }
+
+  claim result == (not is_as_stored and @counterpart(form, record, none) is none)
+
+  if replacing is some(stored)
+      and values_of(record, @fields(form)) == values_of(stored, @fields(form)) {
+    return false
+  }
+
+  @counterpart(form, record, none) is none
+}
+
 internal spec fn Change.agree_from(self, form: Form, values: Values, others: Values) -> Bool {
   if values.size != @fields(form).size or others.size != @fields(form.other()).size { return false }
   if form == :old_form { @agree(values, others) } else { @agree(others, values) }

@@ -104,6 +104,13 @@ pub fn no_save_makes_a_record_unconvertible(
   state = plan.state_of(:add_new, stored)
   prove if writer == :add_new { identical(stored, record) }
   prove every change in plan.changes {
+    if writer == :add_new
+        and change.brings_in_bad_values(:old_form, record, replacing) returns is_bad {
+      not is_bad
+    }
+  }
+
+  prove every change in plan.changes {
     if writer == :add_new and change.may_be_stale(stored) returns is_stale { not is_stale }
   }
 

@@ -75,11 +75,12 @@ test "a record in the wrong form is refused" {
   expect plan.write(:finished, record("mail=a@b"), none) fails :unexpected_field("mail")
 }
 
-test "a value is refused for as long as a neighbor couldn't read it" {
+test "a value is refused for as long as a neighbor couldn't read or save it" {
   plan = plan_of([dollars_to_cents()])
   expect plan.write(:write_both, record("dollars=lots"), none) fails :unconvertible(["dollars"])
   expect plan.write(:switch_reads, record("cents=lots"), none) fails :unconvertible(["cents"])
-  expect plan.write(:stop_old_writes, record("cents=lots"), none) == record("cents=lots")
+  expect plan.write(:stop_old_writes, record("cents=lots"), none) fails :unconvertible(["cents"])
+  expect plan.write(:remove_old, record("cents=lots"), none) == record("cents=lots")
 }
 
 test "a change that's called reversible is held to that" {

@@ -63,7 +63,7 @@ test "every refusal names some fields, all of them from the change that refused"
 
   changes: List<Change> = [Change.drop("fax"), Change.custom(from, to, refuse, refuse)]
   plan = Plan.new(["fax", "old0", "old1"], changes)
-  phase = each(Phase.write_both, Phase.backfill, Phase.switch_reads)
+  phase = each(Phase.add_new, :write_both, :backfill, :switch_reads, :stop_old_writes)
   expect plan.write(phase, record(""), none) fails :unconvertible(names)
     and not names.is_empty()
     and names.all(name => from.has(name) or to.has(name))

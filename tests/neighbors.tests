@@ -68,6 +68,30 @@ test "stop_old_writes stores only parts that switch_reads can join" {
     == record("first=Mary Ann,last=Lee,name=Mary Ann Lee")
 }
 
+test "a refusal names the first change that brings in a bad value, after any unexpected field" {
+  plan = plan_of([split_name(), add_tier(), merge_address()])
+  edited = record("first=7,address=7")
+  phase = each(Phase.switch_reads, Phase.stop_old_writes)
+  expect plan.write(phase, edited, none) fails :unconvertible(["first", "last"])
+  expect plan.write(phase, record("first=7,name=Ada"), none) fails :unexpected_field("name")
+  expect plan.write(:stop_old_writes, edited, record("first=7")) fails :unconvertible(["address"])
+}
+
+fn no_way_back(_value: Value) -> Value? { none }
+
+// NOTES.md puts this to the owner.
+test "stop_old_writes keeps a stored value that has no way back, which then stops switch_reads" {
+  plan =
+    Plan.new(["id", "zip", "mail"], [Change.convert("zip", "code", zip_to_number, no_way_back)])
+  converted = plan.write(:backfill, customer("12345"), none)
+  loaded = plan.read(:switch_reads, converted)
+  expect plan.write(:switch_reads, loaded, converted) == converted
+
+  stripped = plan.write(:stop_old_writes, loaded, converted)
+  expect stripped == record("id=1,mail=a@x,code=12345")
+  expect plan.write(:switch_reads, loaded, stripped) fails :unconvertible(["code"])
+}
+
 type Content = missing | digits | words | number
 
 fn Content.value(self) -> Value? {
