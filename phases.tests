@@ -71,6 +71,15 @@ test "a copy that's ahead holds up the next phase too" {
     == :wait(:copy_in_other_phase(:backfill))
 }
 
+test "the gate waits if no copy is listed, whatever the counts" {
+  converted = Counts { phase: :backfill, total: 3, both_forms: 3 }
+  expect Phase.original.check_advance([]) is :wait(_)
+  expect Phase.add_new.check_advance([]) is :wait(_)
+  expect Phase.backfill.check_advance([], converted) is :wait(_)
+  expect Phase.backfill.check_advance([:backfill], converted) == :advance(:switch_reads)
+  expect Phase.finished.check_advance([]) == :wait(:already_finished)
+}
+
 test "an empty store may advance, even with the service stopped" {
   expect Phase.backfill.check_advance([], Counts { phase: :backfill, total: 0 })
     == :advance(:switch_reads)
