@@ -41,7 +41,7 @@ pub Reason is Shown {
 // including its background jobs. Counts are only needed where the answer depends on them.
 pub fn Phase.check_advance(self, running: [Phase], counts: Counts? = none) -> Decision {
   claim if result is :advance(to) {
-    Int(to) == Int(self) + 1 and every other in running { other == self }
+    Int(to) == Int(self) + 1 and running.has(self) and every other in running { other == self }
   }
 
   // Double writing doesn't start until every record is counted as one that can be converted.
