@@ -5,7 +5,7 @@
 - **Which counts?** The spec doesn't say. Counts are of records in each state, with the store's total and the phase that they were taken in. Counts can't show a copy of the service that lags behind, so the gate also asks which phases are running.
 - **What if a caller's conversion can't take its own result back?** A save in `stop_old_writes` isn't refused for values that it leaves as they're stored, and it erases the old form. If `backward` refuses such a value, or gives one that doesn't agree with it, a copy in `switch_reads` could save that record before and can't afterward. The save brings in no value, so rule 7 allows it, and no built-in change can do it. The alternative is for that save to keep the record's old fields.
 - **May a merge move a value to another part?** It skips missing parts. So a record with only a town merges to "Ely", and if new code changes that to "Rye", old code sees a street of that name and no town. The text is all there, so merge counts as reversible. The alternative is to keep a separator for each missing part, as in "/Ely".
-- **Should the gate distrust its caller more?** It takes an empty `running` for a stopped service, though a failed lookup may look the same. And it accepts counts from an earlier pass through the same phase, before a rollback. The alternatives are to refuse an empty list, and to have counts name the deployment that they were taken in.
+- **Should the gate distrust its caller more?** It accepts counts from an earlier pass through the same phase, before a rollback. The alternative is to have counts name the deployment that they were taken in.
 
 ## Rules that must always hold
 1. Code in any phase can read what code in a neighboring phase writes, and gets the values that were written.
@@ -16,6 +16,7 @@
 6. Fields that the plan doesn't mention are never touched.
 7. No save brings in a value that stops a copy in a neighboring phase from saving that record.
 8. Once a count has let double writing start, no save in `add_new` makes a record unconvertible.
+9. The gate advances only when at least one copy is listed, and all of them are in the current phase.
 
 ## Other rules
 - Every plan has all eight phases, even where one has nothing to do, as backfill in a plan that only drops fields.
@@ -25,6 +26,7 @@
 - An added field that has an initial value can't be left out of a new record, or cleared, until `remove_old`.
 - Split and merge convert only text. A missing field splits into missing fields, and a merge skips missing parts.
 - A caller's own conversion is taken not to be reversible unless it says so, which may put the mark a phase early.
+- If no copy is listed, the gate gives that reason before any about counts. In `finished`, it says that the plan is finished.
 - A copy that's ahead holds up the gate, as one that's behind does.
 - A refused write names the change's fields in the writer's form, or its other fields if it has none there.
 - The gate doesn't stop at the point of no return. The plan only marks it.

@@ -78,7 +78,8 @@ Each call on a record takes about a microsecond or two for a handful of fields.
 
 ## What you have to do
 - Load and replace each record in one transaction, or by compare-and-swap, in the service and in the migration job. Store the whole result, and clear the fields that it leaves out.
-- List every live copy and job in `running`. Count only after they've all reached the phase, and count again after a rollback.
+- List every live copy and job in `running`. An empty list gets `:wait(:no_copy_listed)`, since a failed lookup gives one too. If you've stopped the service, list the phase that it will start in.
+- Count only after every copy has reached the phase, and count again after a rollback.
 - Go back one phase at a time, and never to a phase that reads the old form once any copy has run the point of no return.
 - If a record counts as `:unconvertible` in `add_new`, correct its values and save it in that phase. After a rollback, saving it may be enough, since that discards a stale new form which backfill couldn't tell from a right one.
 - If `migrate` fails with `:unconvertible`, correct that record's values. If it fails with `:only_in_new_form`, the record has new values and no old ones. Where those are left over from a rollback, `read` and `write` it in `backfill` to discard them.
@@ -107,7 +108,7 @@ These hold, for calls that return, for any record and any plan of the five built
 - In `remove_old`, `migrate` strips the old fields from a record that's converted, and from no other.
 
 **The gate**
-- It advances one phase at a time, and only when every listed copy is in the current one. A store that's ready is never held up.
+- It advances one phase at a time, and only when at least one copy is listed, and all of them are in the current one. A store that's ready is then never held up.
 - It lets double writing start only if the counts are for this phase, add up to the total, and show nothing unconvertible. With counts from `plan.count`, every record can then be loaded and saved again.
 - It lets reads switch only if such counts also show nothing unconverted. With counts from `plan.count`, every record is then converted, and at `finished` none has old fields.
 - `tally` adds one to the count that `state_of` names. A record is unconvertible if any one of its changes is unconverted and can't convert it, or if double writing hasn't started and it has a new form that only your `backward` conversion matches with the old.

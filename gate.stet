@@ -14,6 +14,7 @@ pub type Decision = advance(Phase) | wait(Reason)
 
 pub type Reason =
   | already_finished
+  | no_copy_listed
   | copy_in_other_phase(Phase)
   | needs_counts
   | counted_in_other_phase(Phase)
@@ -26,6 +27,7 @@ pub Reason is Shown {
   fn text(self) -> Text {
     match self {
       :already_finished => "the plan is finished"
+      :no_copy_listed => "no running copy was listed"
       :copy_in_other_phase(phase) => "a copy of the service is running {phase.name}"
       :needs_counts => "the records have to be counted first"
       :counted_in_other_phase(phase) => "the counts are from {phase.name}, so count again"
@@ -38,11 +40,12 @@ pub Reason is Shown {
 }
 
 // Says whether to go on from this phase. `running` has the phase of each live copy of the service,
-// including its background jobs. Counts are only needed where the answer depends on them.
+// including its background jobs, or the phase that a stopped service will start in. Counts are only
+// needed where the answer depends on them.
 pub fn Phase.check_advance(self, running: [Phase], counts: Counts? = none) -> Decision {
-  claim if result is :advance(to) {
-    Int(to) == Int(self) + 1 and running.has(self) and every other in running { other == self }
-  }
+  spec is_deployed = running.has(self) and every other in running { other == self }
+
+  claim if result is :advance(to) { Int(to) == Int(self) + 1 and is_deployed }
 
   // Double writing doesn't start until every record is counted as one that can be converted.
   claim if result is :advance(:write_both) {
@@ -58,14 +61,11 @@ pub fn Phase.check_advance(self, running: [Phase], counts: Counts? = none) -> De
 
   // A store that's ready is never held up.
   claim if counts is some(given) and given.show_all_converted(self) and self != :finished {
-    if (every other in running { other == self })
-        and (self != :remove_old or given.both_forms == 0) {
-      result is :advance(_)
-    }
+    if is_deployed and (self != :remove_old or given.both_forms == 0) { result is :advance(_) }
   }
 
   // The steps before backfill don't wait for records to be converted, since nothing does that yet.
-  claim if every other in running { other == self } {
+  claim if is_deployed {
     if self is :original | :write_both
         or (self == :add_new and counts is some(given) and given.show_all_convertible(self)) {
       result is :advance(_)
@@ -73,6 +73,9 @@ pub fn Phase.check_advance(self, running: [Phase], counts: Counts? = none) -> De
   }
 
   next = @next() else return :wait(:already_finished)
+
+  // A lookup of the copies that fails gives an empty list too.
+  if running.is_empty() { return :wait(:no_copy_listed) }
 
   // Only neighbors can read each other's records, so no copy may be left two phases behind.
   for other in running {

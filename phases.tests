@@ -73,15 +73,15 @@ test "a copy that's ahead holds up the next phase too" {
 
 test "the gate waits if no copy is listed, whatever the counts" {
   converted = Counts { phase: :backfill, total: 3, both_forms: 3 }
-  expect Phase.original.check_advance([]) is :wait(_)
-  expect Phase.add_new.check_advance([]) is :wait(_)
-  expect Phase.backfill.check_advance([], converted) is :wait(_)
+  expect Phase.original.check_advance([]) == :wait(:no_copy_listed)
+  expect Phase.add_new.check_advance([]) == :wait(:no_copy_listed)
+  expect Phase.backfill.check_advance([], converted) == :wait(:no_copy_listed)
   expect Phase.backfill.check_advance([:backfill], converted) == :advance(:switch_reads)
   expect Phase.finished.check_advance([]) == :wait(:already_finished)
 }
 
-test "an empty store may advance, even with the service stopped" {
-  expect Phase.backfill.check_advance([], Counts { phase: :backfill, total: 0 })
+test "an empty store may advance" {
+  expect Phase.backfill.check_advance([:backfill], Counts { phase: :backfill, total: 0 })
     == :advance(:switch_reads)
 }
 

@@ -25,6 +25,7 @@ test "a refused record names its fields" {
 test "a reason to wait says what's in the way" {
   (reason, message) = each(
     (Reason.already_finished, "the plan is finished"),
+    (Reason.no_copy_listed, "no running copy was listed"),
     (Reason.copy_in_other_phase(:add_new), "a copy of the service is running add_new"),
     (Reason.needs_counts, "the records have to be counted first"),
     (Reason.counted_in_other_phase(:add_new), "the counts are from add_new, so count again"),
