@@ -1,11 +1,7 @@
 # Notes
 
 ## Open questions about the spec
-- **Going back to where?** The spec marks "the first phase from which going back would lose data". One step back is always readable, by rule 1. So the mark is taken to mean going back to code that knows only the old form, and it stays passed once any copy has run that phase.
-- **Which counts?** The spec doesn't say. Counts are of records in each state, with the store's total and the phase that they were taken in. Counts can't show a copy of the service that lags behind, so the gate also asks which phases are running.
 - **What if a caller's conversion can't take its own result back?** A save in `stop_old_writes` isn't refused for values that it leaves as they're stored, and it erases the old form. If `backward` refuses such a value, or gives one that doesn't agree with it, a copy in `switch_reads` could save that record before and can't afterward. The save brings in no value, so rule 7 allows it, and no built-in change can do it. The alternative is for that save to keep the record's old fields.
-- **May a merge move a value to another part?** It skips missing parts. So a record with only a town merges to "Ely", and if new code changes that to "Rye", old code sees a street of that name and no town. The text is all there, so merge counts as reversible. The alternative is to keep a separator for each missing part, as in "/Ely".
-- **Should the gate distrust its caller more?** It accepts counts from an earlier pass through the same phase, before a rollback. The alternative is to have counts name the deployment that they were taken in.
 
 ## Rules that must always hold
 1. Code in any phase can read what code in a neighboring phase writes, and gets the values that were written.
@@ -19,12 +15,15 @@
 9. The gate advances only when at least one copy is listed, and all of them are in the current phase.
 
 ## Other rules
+- Going back means going back to code that knows only the old form. The mark stays passed once any copy has run that phase.
+- Counts are of the records in each state, with the store's total and the phase that they were taken in. The gate can't tell counts from before a rollback, so counting again is the caller's duty.
 - Every plan has all eight phases, even where one has nothing to do, as backfill in a plan that only drops fields.
 - A new field needs a name that the record doesn't have, and a field can be in only one change. Changing a type in place, swapping names or chaining changes takes two plans.
 - Records carry no version mark. One is converted if its old form converts to its new form. If the change isn't reversible, it's also converted if its new form has a value and converts back to the old. With a caller's own conversion a stale value can do that too, so before `write_both` such a record counts as unconvertible.
 - Once reads have switched, a record with no old fields counts as converted, and `read` refuses one whose old fields disagree with its new ones. Reading the old form never fails.
 - An added field that has an initial value can't be left out of a new record, or cleared, until `remove_old`.
-- Split and merge convert only text. A missing field splits into missing fields, and a merge skips missing parts.
+- Split and merge convert only text. A missing field splits into missing fields.
+- A merge skips missing parts, and counts as reversible. Nothing can tell where an edited text should be cut, so it's cut at its first separators.
 - A caller's own conversion is taken not to be reversible unless it says so, which may put the mark a phase early.
 - If no copy is listed, the gate gives that reason before any about counts. In `finished`, it says that the plan is finished.
 - A copy that's ahead holds up the gate, as one that's behind does.

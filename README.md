@@ -60,6 +60,8 @@ Your code works with records in the form that its phase reads. `plan.point_of_no
 | `convert(from, to, forward, backward)` | Replaces a field, by your own `fn(Value) -> Value?` each way. | if you pass `is_reversible: true` |
 | `custom(from, to, forward, backward)` | The same, for any number of fields on each side. | the same |
 
+A merge has one limit: once new code edits the merged text, old code still has all of it, but may find it in other parts. Nothing can tell where an edited text should be cut, so it's cut at its first separators. Say that street "Flat 2, High St" and town "Ely" are merged with ", ", and new code changes the address to "Flat 2, High St, Rye". Old code then sees street "Flat 2" and town "High St, Rye".
+
 A change is reversible if the old form can hold everything that the new form can. A `Record` is a Map from field names to a `Value`, which is `:text`, `:int`, `:bool` or `:other` bytes. Leave a NULL out of it. A `Value` may hold someone's data, so it doesn't print by itself. Match on it, as the demo does.
 
 ## The calls

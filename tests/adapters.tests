@@ -69,6 +69,22 @@ test "new code keeps what only the old form holds" {
   expect plan.read(:backfill, saved) == older
 }
 
+test "a merged text that new code has edited is cut at its first separators" {
+  plan = plan_of([Change.merge(["street", "town"], "address", ", ")])
+  expect plan.point_of_no_return() == :stop_old_writes
+
+  var stored = record("town=Ely")
+  stored["street"] = :text("Flat 2, High St")
+  stored["address"] = :text("Flat 2, High St, Ely")
+  var edited = plan.read(:switch_reads, stored)
+  edited["address"] = :text("Flat 2, High St, Rye")
+  expect plan.write(:switch_reads, edited, stored) == Map.of_pairs([
+    ("address", Value.text("Flat 2, High St, Rye")),
+    ("street", :text("Flat 2")),
+    ("town", :text("High St, Rye")),
+  ])
+}
+
 test "a record in the wrong form is refused" {
   plan = plan_of([rename_mail()])
   expect plan.write(:add_new, record("email=a@b"), none) fails :unexpected_field("email")
