@@ -126,7 +126,7 @@ These hold, for calls that return, for any record and any plan of the five built
 ### Where the proofs stop
 - Each is about one record, or one count of the store. They can't see whether you replace records atomically, list every copy, or count again after a rollback.
 - They cover code that uses the adapters, which only `original` may do without.
-- For `convert` and `custom`, they take your conversions as given. The same data then means what "converted" does in NOTES.md, and a write is also refused if your conversions can't give it both forms. Such a plan may panic, and its mark may be too early. And if `backward` can't take back a value that `forward` gave, `switch_reads` can no longer save that record once `stop_old_writes` has erased its old form.
+- For `convert` and `custom`, they take your conversions as given. The same data then means what "converted" does in NOTES.md, and a write is also refused if your conversions can't give it both forms. Such a plan may panic, and its mark may be too early. A save that erases the other form may also stop a neighbor that could save the record before. That happens to `switch_reads` after a save in `stop_old_writes`, if `backward` can't take back a value that `forward` gave.
 
 ### Only tested
 - That `convert` and `custom` pass the right values to the right conversion, and aren't reversible by default.

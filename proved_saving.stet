@@ -52,31 +52,19 @@ pub fn a_neighbor_that_could_save_still_can(
   claim succeeds
 
   save_again(plan, neighbor, before) catch _ { return }
+
+  // A built-in change's values fit both forms even where they were only kept as they're stored.
   prove every change in plan.changes {
     if neighbor.writes_both and change.counterpart(neighbor.reads, before, none) returns others {
       others is not none
     }
-  } by {
-    built_in_values_that_agree_fit_both_forms(change, neighbor.reads, before)
-  }
-
-  prove if writer is :add_new | :stop_old_writes and neighbor.writes_both {
-    writer.reads == neighbor.reads
   }
 
   no_save_brings_in_what_stops_a_neighbor(plan, writer, neighbor, record, before)
 }
 
-proof fn built_in_values_that_agree_fit_both_forms(change: Change, form: Form, stored: Record) {
-  claim if change.is_built_in()
-      and change.is_converted(stored)
-      and change.counterpart(form, stored, none) returns others {
-    others is not none
-  }
-}
-
 // A count that lets double writing start finds nothing unconvertible. That stays so, whichever of
-// the two phases that then run together saves a record.
+// the two phases that then run together saves a record. This returns whether the rule held.
 pub fn no_save_makes_a_record_unconvertible(
   plan: Plan,
   writer: Phase,
@@ -89,39 +77,33 @@ pub fn no_save_makes_a_record_unconvertible(
 
   if replacing is some(before) {
     if plan.state_of(:add_new, before) == :unconvertible { return true }
+
+    // The count found no stale leftover, so the old form converts without the new one's help.
     prove every change in plan.changes {
       if change.may_be_stale(before) returns is_stale { not is_stale }
     }
 
     prove every change in plan.changes {
       if change.is_convertible(before) returns can_convert { can_convert }
-    } by {
-      built_in_values_that_agree_fit_both_forms(change, :old_form, before)
     }
   }
 
   stored = plan.write(writer, record, replacing) catch _ { return true }
   state = plan.state_of(:add_new, stored)
+
+  // add_new stores only an old form, which was checked or is unchanged. write_both converts it.
   prove if writer == :add_new { identical(stored, record) }
-  prove every change in plan.changes {
-    if writer == :add_new
-        and change.brings_in_bad_values(:old_form, record, replacing) returns is_bad {
-      not is_bad
-    }
-  }
 
   prove every change in plan.changes {
     if writer == :add_new and change.may_be_stale(stored) returns is_stale { not is_stale }
   }
 
   prove every change in plan.changes {
-    if writer == :write_both and change.may_be_stale(stored) returns is_stale { not is_stale }
-  } by {
-    double_writing_adds_nothing_stale(change, record, replacing, stored)
+    if writer == :add_new and change.is_convertible(stored) returns can_convert { can_convert }
   }
 
   prove every change in plan.changes {
-    if writer == :add_new and change.is_convertible(stored) returns can_convert { can_convert }
+    if writer == :write_both and change.may_be_stale(stored) returns is_stale { not is_stale }
   }
 
   prove if writer == :write_both {
@@ -129,21 +111,6 @@ pub fn no_save_makes_a_record_unconvertible(
   }
 
   state != :unconvertible
-}
-
-proof fn double_writing_adds_nothing_stale(
-  change: Change,
-  record: Record,
-  replacing: Record?,
-  stored: Record,
-) {
-  claim if values_of(stored, change.old_fields) == values_of(record, change.old_fields)
-      and change.counterpart(:old_form, record, replacing) == values_of(stored, change.new_fields)
-      and change.may_be_stale(stored) {
-    replacing is some(before)
-      and change.may_be_stale(before) returns _
-      and change.may_be_stale(before)
-  }
 }
 
 // Loads a record and saves it, and fails if either call is refused.
