@@ -1,21 +1,24 @@
 # Notes
 
 ## Open questions about the spec
-- **What if a caller's conversion can't take its own result back?** A save in `stop_old_writes` isn't refused for values that it leaves as they're stored, and it erases the old form. If `backward` refuses such a value, or gives one that doesn't agree with it, a copy in `switch_reads` could save that record before and can't afterward. The save brings in no value, so rule 7 allows it, and no built-in change can do it. The alternative is for that save to keep the record's old fields.
+None.
 
 ## Rules that must always hold
 1. Code in any phase can read what code in a neighboring phase writes, and gets the values that were written.
 2. Reads never switch while unconverted records remain, and that includes one whose new form went stale during a rollback.
-3. Going back before the marked phase loses no data, and the mark is on the first phase where it could.
+3. Going back before the marked phase loses no data, even without the rollback job and gate. The mark is on the first phase where that could.
 4. Backfill never erases a new form that's right, or that has no old form beside it. The old form is stripped only from a converted record.
 5. While both forms are written, old code that saves a converted record doesn't wipe out what new code put there, unless it changed one of that change's fields. Earlier phases store no new form.
 6. Fields that the plan doesn't mention are never touched.
 7. No save brings in a value that stops a copy in a neighboring phase from saving that record.
 8. Once a count has let double writing start, no save in `add_new` makes a record unconvertible.
 9. The gate advances only when at least one copy is listed, and all of them are in the current phase.
+10. Going back through the rollback gate loses nothing that new code stored, unless the caller accepted the loss or someone edited those fields. Carrying out the plan again gives new code the same values.
+11. Reads never go back while a record needs restoring or can't be restored.
+12. The rollback job never changes what its phase reads.
 
 ## Other rules
-- Going back means going back to code that knows only the old form. The mark stays passed once any copy has run that phase.
+- The mark is about going back to code that knows only the old form, without the rollback job and gate. It stays passed once any copy has run that phase.
 - Counts are of the records in each state, with the store's total and the phase that they were taken in. The gate can't tell counts from before a rollback, so counting again is the caller's duty.
 - Every plan has all eight phases, even where one has nothing to do, as backfill in a plan that only drops fields.
 - A new field needs a name that the record doesn't have, and a field can be in only one change. Changing a type in place, swapping names or chaining changes takes two plans.
@@ -29,3 +32,9 @@
 - A copy that's ahead holds up the gate, as one that's behind does.
 - A refused write names the change's fields in the writer's form, or its other fields if it has none there.
 - The gate doesn't stop at the point of no return. The plan only marks it.
+- A save in `stop_old_writes` erases the old form even if a caller's `backward` can't take back a value that the save left alone. That record then counts as one that can't be restored.
+- In `switch_reads`, the rollback job gives what loading and saving the record there would store, and is refused as they would be. A dropped field that's missing also gets its filler. In `add_new` it clears the new fields, and refuses a record that would lose data. In other phases it does nothing.
+- A change would lose data if its new fields hold a value, converting its old form wouldn't give exactly those fields, and it's converted or has no old values. From `switch_reads` on, a record is judged as restored if it can be, and otherwise as stored. A change is excused only if the loss of all its new fields is accepted.
+- The rollback gate needs a listed copy, and each in this phase or the one before. Counts of this phase that saw every record must show none that can't be restored (`stop_old_writes`, `switch_reads`), needs restoring (`switch_reads`), would lose data (`write_both`) or has new fields (`add_new`).
+- The rollback gate gives the first reason that applies: nothing is earlier, no copy is listed, a copy is in another phase, the counts are missing, from another phase or not of every record, and then the records, with those that can't be restored first. A scan that saw more records than the total is refused like one that saw fewer. A step that needs no counts ignores any that it's given.
+- An accepted name that isn't one of the plan's new fields excuses nothing, and isn't an error.

@@ -79,7 +79,7 @@ test "a refusal names the first change that brings in a bad value, after any une
 
 fn no_way_back(_value: Value) -> Value? { none }
 
-// NOTES.md puts this to the owner.
+// The owner has settled that this save stays as it is.
 test "stop_old_writes keeps a stored value that has no way back, which then stops switch_reads" {
   plan =
     Plan.new(["id", "zip", "mail"], [Change.convert("zip", "code", zip_to_number, no_way_back)])
