@@ -105,6 +105,11 @@ internal fn Change.naming_fields(self, form: Form) -> [Text] {
   @fields(if @fields(form).is_empty() { form.other() } else { form })
 }
 
+// The value that old code sees in place of a dropped field. No other change has one.
+internal fn Change.filler(self) -> Value? {
+  if @rule is :drop(filler) { filler } else { none }
+}
+
 // Whether a stored record says the same thing in both forms. Records carry no version mark, so this
 // is how a converted one is told from one whose new form is missing or stale.
 internal fn Change.is_converted(self, stored: Record) -> Bool {

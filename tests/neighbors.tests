@@ -1,19 +1,9 @@
 // A copy that writes one form runs beside one that writes both, and mustn't store what that one
 // can't save.
 import expand_contract { Change, Phase, Plan, Record, Value }
-import ./helpers { add_tier, drop_fax, merge_address, plan_of, record, rename_mail, split_name }
-
-fn zip_to_number(value: Value) -> Value? {
-  :text(digits) = value else return none
-  :int(try Int.of(try digits.to_u64()))
-}
-
-fn zip_to_text(value: Value) -> Value? {
-  if value is :int(number) and number >= 0 { :text("{number}") } else { none }
-}
-
-fn convert_zip() -> Change {
-  Change.convert("zip", "zip_number", zip_to_number, zip_to_text)
+import ./helpers {
+  add_tier, convert_zip, drop_fax, merge_address, plan_of, record, rename_mail, split_name,
+  zip_to_number,
 }
 
 fn zip_plan() -> Plan {
@@ -90,6 +80,7 @@ test "stop_old_writes keeps a stored value that has no way back, which then stop
   stripped = plan.write(:stop_old_writes, loaded, converted)
   expect stripped == record("id=1,mail=a@x,code=12345")
   expect plan.write(:switch_reads, loaded, stripped) fails :unconvertible(["code"])
+  expect plan.roll_back(:switch_reads, stripped) fails :unconvertible(["code"])
 }
 
 type Content = missing | digits | words | number
