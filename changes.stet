@@ -144,6 +144,16 @@ internal fn Change.has_only_new_form(self, stored: Record) -> Bool {
     and not has_any_value(values_of(stored, @old_fields))
 }
 
+// Whether clearing the new form would lose something. One that disagrees with the old values beside
+// it is stale, so it's no loss.
+internal fn Change.would_lose_data(self, stored: Record) -> Bool {
+  old_values = values_of(stored, @old_fields)
+  new_values = values_of(stored, @new_fields)
+  has_any_value(new_values)
+    and @forward(old_values) != new_values
+    and (not has_any_value(old_values) or @agree(old_values, new_values))
+}
+
 // A change that isn't reversible lets the new form hold more, as long as the old form is what it
 // converts back to. A new form with no values doesn't count for that, since it may never have been
 // written.

@@ -1,4 +1,4 @@
-// The job that takes stored records back toward the old form.
+// The job that takes stored records back toward the old form, and what that would lose.
 part of plans
 
 // The job to run over the stored records while going back. It restores the old form during
@@ -6,6 +6,36 @@ part of plans
 pub fn Plan.roll_back(self, phase: Phase, stored: Record) -> Record? fails RecordError {
   if phase == :switch_reads { return @restore(stored) }
   none
+}
+
+// Returns the new fields of each change that would lose data by going back, in the plan's order. A
+// change is excused if `accepting` lists all of its new fields. Once reads have switched, a record
+// is judged as restored, if it can be.
+pub fn Plan.fields_at_stake(
+  self,
+  phase: Phase,
+  stored: Record,
+  accepting: [Text] = [],
+) -> List<Text> {
+  restored = if phase.reads == :new_form {
+    @restore(stored) catch _ { none }
+  } else {
+    none
+  }
+
+  @at_stake_as_stored(restored else stored, accepting)
+}
+
+fn Plan.at_stake_as_stored(self, stored: Record, accepting: [Text]) -> List<Text> {
+  accepted = Set.of(accepting)
+  var fields = List<Text>()
+  for change in @changes {
+    if change.would_lose_data(stored) and not change.new_fields.all(name => accepted.has(name)) {
+      fields.extend(change.new_fields)
+    }
+  }
+
+  fields
 }
 
 fn Plan.restore(self, stored: Record) -> Record? fails RecordError {
