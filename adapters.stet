@@ -8,6 +8,7 @@ pub type RecordError =
   | unconvertible(List<Text>)
   | unconverted(List<Text>)
   | only_in_new_form(List<Text>)
+  | would_lose_data(List<Text>)
 
 pub RecordError is Shown {
   fn text(self) -> Text {
@@ -16,6 +17,7 @@ pub RecordError is Shown {
       :unconvertible(names) => "{names.join(", ")} can't be written in both forms"
       :unconverted(names) => "the old and new forms disagree in {names.join(", ")}"
       :only_in_new_form(names) => "converting would erase the only copy of {names.join(", ")}"
+      :would_lose_data(names) => "going back would lose what's in {names.join(", ")}"
     }
   }
 }

@@ -2,9 +2,17 @@
 part of plans
 
 // The job to run over the stored records while going back. It restores the old form during
-// switch_reads. Returns the record to store in its place, or none if it wouldn't change.
-pub fn Plan.roll_back(self, phase: Phase, stored: Record) -> Record? fails RecordError {
+// switch_reads, and clears the new one during add_new, unless that would lose data in fields that
+// aren't in `accepting`. Returns the record to store in its place, or none if it wouldn't change.
+pub fn Plan.roll_back(self, phase: Phase, stored: Record, accepting: [Text] = []) -> Record?
+    fails RecordError {
   if phase == :switch_reads { return @restore(stored) }
+  if phase == :add_new and @has_form(:new_form, stored) {
+    at_stake = @fields_at_stake(phase, stored, accepting)
+    if not at_stake.is_empty() { fail :would_lose_data(at_stake) }
+    return @read(phase, stored)
+  }
+
   none
 }
 

@@ -17,6 +17,7 @@ test "a refused record names its fields" {
     (RecordError.unconvertible(["tier"]), "tier can't be written in both forms"),
     (RecordError.unconverted(["mail", "email"]), "the old and new forms disagree in mail, email"),
     (RecordError.only_in_new_form(["email"]), "converting would erase the only copy of email"),
+    (RecordError.would_lose_data(["tier"]), "going back would lose what's in tier"),
   )
 
   expect "{error}" == message

@@ -16,6 +16,27 @@ test "restoring is refused as loading and saving would be" {
   expect plan.roll_back(:switch_reads, mary(mail: "z@x")) fails :unconverted(["mail", "email"])
 }
 
+test "in add_new the job clears the new fields, even stale ones, once" {
+  plan = user_plan()
+  mail = each("a@x", "z@x")
+  cleared = record("id=1,name=Ada King,mail={mail},fax=n/a")
+  expect plan.roll_back(:add_new, restored_ada(mail)) == cleared
+  expect plan.roll_back(:add_new, cleared) is none
+}
+
+test "clearing is refused for a record that would lose data, until that's accepted" {
+  plan = user_plan()
+  expect plan.roll_back(:add_new, mary()) fails :would_lose_data(["first", "last", "tier"])
+  expect plan.roll_back(:add_new, mary(), accepting: ["first", "tier"]) fails :would_lose_data([
+    "first", "last",
+  ])
+  expect plan.roll_back(:add_new, ada()) fails :would_lose_data(["first", "last", "email"])
+
+  var cleared = record("id=2,name=Mary Ann Lee,mail=m@x")
+  cleared["fax"] = :text("123")
+  expect plan.roll_back(:add_new, mary(), accepting: ["first", "last", "tier"]) == cleared
+}
+
 test "the job does nothing in other phases" {
   phase = each(Phase.all.filter(phase => phase is not :switch_reads | :add_new))
   expect user_plan().roll_back(phase, each(ada(), mary(), bo())) is none
