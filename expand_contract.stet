@@ -23,3 +23,4 @@ pub type Decision = phases.Decision
 pub type Reason = phases.Reason
 pub type RecordState = plans.RecordState
 pub type Step = plans.Step
+pub type RollbackCounts = phases.RollbackCounts

@@ -2,7 +2,7 @@
 part adapters, counting, rollback, steps
 
 import ./changes { Change }
-import ./phases { Counts, Form, Phase }
+import ./phases { Counts, Form, Phase, RollbackCounts }
 import ./records { Record, are_distinct, has_values, put_values, same_values, values_of }
 
 pub type Plan { pub readonly changes: List<Change>, old_fields: Set<Text>, new_fields: Set<Text> }

@@ -34,6 +34,43 @@ pub fn Plan.fields_at_stake(
   @at_stake_as_stored(restored else stored, accepting)
 }
 
+// Counts one more record, for a scan of a store that doesn't fit in memory. It leaves the total
+// alone, so that the gate can tell if the scan stops short.
+pub fn Plan.tally_rollback(
+  self,
+  edit counts: RollbackCounts,
+  stored: Record,
+  accepting: [Text] = [],
+) {
+  var restored: Record? = none
+  if counts.phase.reads == :new_form {
+    restored = @restore(stored) catch _ {
+      counts.unrestorable += 1
+      none
+    }
+  }
+
+  counts.seen += 1
+  if restored is not none { counts.needs_restoring += 1 }
+  if not @at_stake_as_stored(restored else stored, accepting).is_empty() {
+    counts.would_lose_data += 1
+  }
+
+  if @has_form(:new_form, stored) { counts.has_new_fields += 1 }
+}
+
+// Counts what going back would take, and cost, for a whole store. It works in any phase.
+pub fn Plan.count_rollback(
+  self,
+  phase: Phase,
+  store: [Record],
+  accepting: [Text] = [],
+) -> RollbackCounts {
+  var counts = RollbackCounts { phase, total: store.size }
+  for stored in store { @tally_rollback(edit counts, stored, accepting) }
+  counts
+}
+
 fn Plan.at_stake_as_stored(self, stored: Record, accepting: [Text]) -> List<Text> {
   accepted = Set.of(accepting)
   var fields = List<Text>()
