@@ -24,3 +24,4 @@ pub type Reason = phases.Reason
 pub type RecordState = plans.RecordState
 pub type Step = plans.Step
 pub type RollbackCounts = phases.RollbackCounts
+pub type RollbackDecision = phases.RollbackDecision

@@ -22,6 +22,13 @@ pub type Reason =
   | unconvertible_records(Int)
   | unconverted_records(Int)
   | old_fields_remain(Int)
+  // Only `check_rollback` gives the rest.
+  | nothing_earlier
+  | wrong_number_seen(seen: Int, total: Int)
+  | unrestorable_records(Int)
+  | unrestored_records(Int)
+  | records_would_lose_data(Int)
+  | new_fields_remain(Int)
 
 pub Reason is Shown {
   fn text(self) -> Text {
@@ -35,6 +42,12 @@ pub Reason is Shown {
       :unconvertible_records(count) => "{count.with_noun("record", "records")} can't be converted"
       :unconverted_records(count) => "{count.with_noun("record", "records")} left to convert"
       :old_fields_remain(count) => "{count.with_noun("record", "records")} left with old fields"
+      :nothing_earlier => "no phase is earlier than original"
+      :wrong_number_seen(seen, total) => "the count saw {seen}, but the total is {total}"
+      :unrestorable_records(count) => "{count.with_noun("record", "records")} can't be restored"
+      :unrestored_records(count) => "{count.with_noun("record", "records")} left to restore"
+      :records_would_lose_data(count) => "{count.with_noun("record", "records")} would lose data"
+      :new_fields_remain(count) => "{count.with_noun("record", "records")} left with new fields"
     }
   }
 }

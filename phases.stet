@@ -18,6 +18,8 @@ pub table Phase   | reads: Form | writes_both: Bool | must_fit_both: Bool {
 
 pub fn Phase.next(self) -> Phase? { Phase.all.get(Int(self) + 1) }
 
+pub fn Phase.previous(self) -> Phase? { Phase.all.get(Int(self) - 1) }
+
 pub fn Phase.is_before(self, other: Phase) -> Bool { Int(self) < Int(other) }
 
 pub fn Form.other(self) -> Form {

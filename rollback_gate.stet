@@ -1,4 +1,4 @@
-// The counts that going back depends on.
+// Decides from the caller's record counts whether the phase before may be deployed.
 part of phases
 
 // A record may fall under several of the last four, or none.
@@ -10,4 +10,47 @@ pub data RollbackCounts {
   needs_restoring: Size = 0,  // The job would change it in switch_reads. It's 0 before that phase.
   would_lose_data: Size = 0,  // Has fields at stake, whose loss wasn't accepted.
   has_new_fields: Size = 0,
+}
+
+pub type RollbackDecision = go_back(Phase) | wait(Reason)
+
+// Says whether to go back from this phase. `running` is as for `check_advance`, but copies may be
+// in the phase before too, so that a rollout that's half done can be taken back. Counts are only
+// needed where the answer depends on them.
+pub fn Phase.check_rollback(
+  self,
+  running: [Phase],
+  counts: RollbackCounts? = none,
+) -> RollbackDecision {
+  previous = @previous() else return :wait(:nothing_earlier)
+  if running.is_empty() { return :wait(:no_copy_listed) }
+  for other in running {
+    if other != self and other != previous { return :wait(:copy_in_other_phase(other)) }
+  }
+
+  if self is :stop_old_writes | :switch_reads | :write_both | :add_new {
+    taken = counts else return :wait(:needs_counts)
+    if taken.objection(self) is some(reason) { return :wait(reason) }
+  }
+
+  :go_back(previous)
+}
+
+fn RollbackCounts.objection(self, phase: Phase) -> Reason? {
+  if @phase != phase { return :counted_in_other_phase(@phase) }
+  if @seen != @total { return :wrong_number_seen(@seen, @total) }
+
+  // A save in switch_reads has to write the old form, and one in backfill starts from it.
+  if phase.reads == :new_form and @unrestorable > 0 { return :unrestorable_records(@unrestorable) }
+  if phase == :switch_reads and @needs_restoring > 0 {
+    return :unrestored_records(@needs_restoring)
+  }
+
+  // Any save in add_new erases the new form, so this can't wait for that phase's job.
+  if phase == :write_both and @would_lose_data > 0 {
+    return :records_would_lose_data(@would_lose_data)
+  }
+
+  if phase == :add_new and @has_new_fields > 0 { return :new_fields_remain(@has_new_fields) }
+  none
 }

@@ -34,6 +34,12 @@ test "a reason to wait says what's in the way" {
     (Reason.unconvertible_records(1), "1 record can't be converted"),
     (Reason.unconverted_records(2), "2 records left to convert"),
     (Reason.old_fields_remain(3), "3 records left with old fields"),
+    (Reason.nothing_earlier, "no phase is earlier than original"),
+    (Reason.wrong_number_seen(2, 3), "the count saw 2, but the total is 3"),
+    (Reason.unrestorable_records(1), "1 record can't be restored"),
+    (Reason.unrestored_records(2), "2 records left to restore"),
+    (Reason.records_would_lose_data(1), "1 record would lose data"),
+    (Reason.new_fields_remain(2), "2 records left with new fields"),
   )
 
   expect "{reason}" == message
