@@ -25,3 +25,4 @@ pub type RecordState = plans.RecordState
 pub type Step = plans.Step
 pub type RollbackCounts = phases.RollbackCounts
 pub type RollbackDecision = phases.RollbackDecision
+pub type RollbackStep = plans.RollbackStep

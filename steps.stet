@@ -17,6 +17,15 @@ pub fn Plan.steps(self) -> List<Step> {
   })
 }
 
+pub data RollbackStep { phase: Phase, instruction: Text }
+
+// One step for each phase, from this one down to original. Each says what to do in its phase,
+// before asking the gate to go back from it.
+pub fn Plan.rollback_steps(self, from: Phase) -> List<RollbackStep> {
+  Phase.all[..Int(from) + 1].reversed()
+    .map(phase => RollbackStep { phase, instruction: @rollback_instruction(phase) })
+}
+
 pub Plan is Shown {
   fn text(self) -> Text {
     var lines = List<Text>()
@@ -41,6 +50,21 @@ fn Plan.instruction(self, phase: Phase) -> Text {
     :stop_old_writes => "Write only the new form."
     :remove_old => "Migrate every stored record, until none has old fields."
     :finished => "Drop the {old_form} from the schema."
+  }
+}
+
+fn Plan.rollback_instruction(self, phase: Phase) -> Text {
+  old_form = in_words("old", @old_fields)
+  new_form = in_words("new", @new_fields)
+  match phase {
+    :finished => "Put the {old_form} back in the schema, with no values."
+    :remove_old => "Stop the migration job."
+    :stop_old_writes => "Count the records, and correct any that can't be restored."
+    :switch_reads => "Run the rollback job, and count, until every record is restored."
+    :backfill => "Read the old form again, and keep writing both."
+    :write_both => "Count the records. If any would lose data, accept that or stay here."
+    :add_new => "Run the rollback job, and count, until no record has new fields."
+    :original => "Once every copy is here, drop the {new_form} from the schema."
   }
 }
 

@@ -1,5 +1,5 @@
 import expand_contract { Phase }
-import ./helpers { drop_fax, plan_of, rename_mail, split_name }
+import ./helpers { drop_fax, plan_of, rename_mail, split_name, user_plan }
 
 test "the steps list every phase, and mark one" {
   (change, marked) =
@@ -11,4 +11,29 @@ test "the steps list every phase, and mark one" {
 
 test "a form with no fields says so" {
   expect "{plan_of([drop_fax()])}".contains("Make room for the new form (no fields)")
+}
+
+test "the steps back go from any phase down to original" {
+  plan = user_plan()
+  expect plan.rollback_steps(from: :switch_reads).map(step => step.phase)
+    == [:switch_reads, :backfill, :write_both, :add_new, :original]
+  expect plan.rollback_steps(from: :original).map(step => step.phase) == [:original]
+
+  phase = each(Phase.all)
+  expect plan.rollback_steps(phase) == plan.rollback_steps(:finished).last_items(Int(phase) + 1)
+}
+
+test "the steps back say when to change the schema, run the job and count" {
+  lines =
+    user_plan().rollback_steps(from: :finished).map(step => "{step.phase.name}: {step.instruction}")
+  expect lines.join("\n") == """
+    finished: Put the old form (name, mail, fax) back in the schema, with no values.
+    remove_old: Stop the migration job.
+    stop_old_writes: Count the records, and correct any that can't be restored.
+    switch_reads: Run the rollback job, and count, until every record is restored.
+    backfill: Read the old form again, and keep writing both.
+    write_both: Count the records. If any would lose data, accept that or stay here.
+    add_new: Run the rollback job, and count, until no record has new fields.
+    original: Once every copy is here, drop the new form (first, last, email, tier) from the schema.
+    """
 }
