@@ -22,6 +22,24 @@ pub fn Phase.check_rollback(
   running: [Phase],
   counts: RollbackCounts? = none,
 ) -> RollbackDecision {
+  spec are_copies_near = running.size > 0
+    and every other in running { 0 <= Int(self) - Int(other) <= 1 }
+
+  claim if result is :go_back(to) { Int(to) == Int(self) - 1 }
+  claim (result is :go_back(_))
+    == (are_copies_near and match self {
+      :original => false
+      :finished | :remove_old | :backfill => true
+      :stop_old_writes =>
+        counts is some(given) and given.are_whole(self) and given.unrestorable == 0
+      :switch_reads => counts is some(given)
+        and given.are_whole(self)
+        and given.unrestorable == 0
+        and given.needs_restoring == 0
+      :write_both => counts is some(given) and given.are_whole(self) and given.would_lose_data == 0
+      :add_new => counts is some(given) and given.are_whole(self) and given.has_new_fields == 0
+    })
+
   previous = @previous() else return :wait(:nothing_earlier)
   if running.is_empty() { return :wait(:no_copy_listed) }
   for other in running {
@@ -53,4 +71,8 @@ fn RollbackCounts.objection(self, phase: Phase) -> Reason? {
 
   if phase == :add_new and @has_new_fields > 0 { return :new_fields_remain(@has_new_fields) }
   none
+}
+
+pub spec fn RollbackCounts.are_whole(self, phase: Phase) -> Bool {
+  @phase == phase and @seen == @total
 }

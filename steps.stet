@@ -22,6 +22,9 @@ pub data RollbackStep { phase: Phase, instruction: Text }
 // One step for each phase, from this one down to original. Each says what to do in its phase,
 // before asking the gate to go back from it.
 pub fn Plan.rollback_steps(self, from: Phase) -> List<RollbackStep> {
+  claim result.size == Int(from) + 1
+  claim every at, step in result { Int(step.phase) == Int(from) - at }
+
   Phase.all[..Int(from) + 1].reversed()
     .map(phase => RollbackStep { phase, instruction: @rollback_instruction(phase) })
 }
