@@ -107,6 +107,8 @@ internal fn Change.naming_fields(self, form: Form) -> [Text] {
 
 // The value that old code sees in place of a dropped field. No other change has one.
 internal fn Change.filler(self) -> Value? {
+  claim if result is not none { @old_fields.size == 1 and @new_fields.size == 0 }
+
   if @rule is :drop(filler) { filler } else { none }
 }
 
@@ -147,6 +149,9 @@ internal fn Change.has_only_new_form(self, stored: Record) -> Bool {
 // Whether clearing the new form would lose something. One that disagrees with the old values beside
 // it is stale, so it's no loss.
 internal fn Change.would_lose_data(self, stored: Record) -> Bool {
+  claim result
+    == (not @is_rebuildable(stored) and (@is_converted(stored) or @has_only_new_form(stored)))
+
   old_values = values_of(stored, @old_fields)
   new_values = values_of(stored, @new_fields)
   has_any_value(new_values)

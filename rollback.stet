@@ -6,6 +6,31 @@ part of plans
 // aren't in `accepting`. Returns the record to store in its place, or none if it wouldn't change.
 pub fn Plan.roll_back(self, phase: Phase, stored: Record, accepting: [Text] = []) -> Record?
     fails RecordError {
+  // It never changes what code in this phase reads.
+  claim if succeeds and result is some(replacement) {
+    every name: Text {
+      @has_field(phase.reads.other(), name) or replacement.get(name) == stored.get(name)
+    }
+  }
+
+  claim if phase == :switch_reads { succeeds == @can_be_restored(stored) }
+  claim if phase == :switch_reads and succeeds {
+    (result is none) == @is_restored(stored) and @is_restored(result else stored)
+  }
+
+  claim if phase == :switch_reads and succeeds {
+    every change in @changes { has_restored_values(change, stored, result else stored) }
+  }
+
+  claim if phase == :add_new and @would_lose_data(stored, accepting) { fails :would_lose_data(_) }
+  claim if phase == :add_new and not @would_lose_data(stored, accepting) {
+    succeeds
+      and (result is none) == not @has_form(:new_form, stored)
+      and not @has_form(:new_form, result else stored)
+  }
+
+  claim if phase is not :switch_reads | :add_new { succeeds and result is none }
+
   if phase == :switch_reads { return @restore(stored) }
   if phase == :add_new and @has_form(:new_form, stored) {
     at_stake = @fields_at_stake(phase, stored, accepting)
@@ -25,6 +50,10 @@ pub fn Plan.fields_at_stake(
   stored: Record,
   accepting: [Text] = [],
 ) -> List<Text> {
+  claim if phase.reads == :old_form or not @can_be_restored(stored) {
+    @lists_fields_at_stake(result, stored, accepting)
+  }
+
   restored = if phase.reads == :new_form {
     @restore(stored) catch _ { none }
   } else {
@@ -72,9 +101,20 @@ pub fn Plan.count_rollback(
 }
 
 fn Plan.at_stake_as_stored(self, stored: Record, accepting: [Text]) -> List<Text> {
+  claim @lists_fields_at_stake(result, stored, accepting)
+
   accepted = Set.of(accepting)
   var fields = List<Text>()
-  for change in @changes {
+  for at, change in @changes {
+    invariant every name: Text {
+      fields.has(name) == any earlier in @changes[..at] {
+        is_at_stake(earlier, stored, accepting) and earlier.new_fields.has(name)
+      }
+    }
+
+    invariant fields.is_empty()
+      == every earlier in @changes[..at] { not is_at_stake(earlier, stored, accepting) }
+
     if change.would_lose_data(stored) and not change.new_fields.all(name => accepted.has(name)) {
       fields.extend(change.new_fields)
     }
@@ -84,14 +124,123 @@ fn Plan.at_stake_as_stored(self, stored: Record, accepting: [Text]) -> List<Text
 }
 
 fn Plan.restore(self, stored: Record) -> Record? fails RecordError {
-  var restored = @write(:switch_reads, @read(:switch_reads, stored), replacing: stored)
+  claim succeeds == @can_be_restored(stored)
+  claim if succeeds { (result is none) == @is_restored(stored) }
+  claim if succeeds { @is_restored(result else stored) }
+  claim if succeeds {
+    every change in @changes { has_restored_values(change, stored, result else stored) }
+  }
 
-  // A save gives fillers only to a new record, and leaves a missing field missing in any other.
-  for change in @changes {
-    if change.filler() is some(filler) and not restored.has(change.old_fields[0]) {
-      restored[change.old_fields[0]] = filler
+  claim if succeeds and result is some(replacement) {
+    every name: Text {
+      @has_field(:old_form, name) or replacement.get(name) == stored.get(name)
     }
   }
 
+  loaded = @read(:switch_reads, stored)
+  prove every change in @changes {
+    values_of(loaded, change.new_fields) == values_of(stored, change.new_fields)
+  } by {
+    same_values(loaded, stored, change.new_fields)
+  }
+
+  var restored = @write(:switch_reads, loaded, replacing: stored)
+
+  spec saved = restored
+  prove every change in @changes { change.is_converted(saved) }
+
+  // A save gives fillers only to a new record, and leaves a missing field missing in any other.
+  @add_fillers(edit restored)
+  prove every change in @changes { change.is_converted(restored) } by {
+    prove every name in change.new_fields {
+      @has_field(:new_form, name) and not @has_field(:old_form, name)
+    }
+
+    fillers_keep_it_converted(change, saved, restored)
+  }
+
+  prove every change in @changes { restored != stored or change.is_converted(stored) } by {
+    same_values(restored, stored, change.old_fields)
+    same_values(restored, stored, change.new_fields)
+  }
+
   if restored == stored { none } else { restored }
+}
+
+fn Plan.add_fillers(self, edit record: Record) {
+  claim every name: Text {
+    @has_field(:old_form, name) or record.get(name) == (old record).get(name)
+  }
+
+  claim every change in @changes { is_filled(change, old record, record) }
+
+  for at, change in @changes {
+    invariant every name: Text {
+      @has_field(:old_form, name) or record.get(name) == (old record).get(name)
+    }
+
+    invariant every i in 0..at { is_filled(@changes[i], old record, record) }
+    invariant every i in at..@changes.size {
+      every name in @changes[i].old_fields { record.get(name) == (old record).get(name) }
+    }
+
+    if change.filler() is some(filler) and not record.has(change.old_fields[0]) {
+      record[change.old_fields[0]] = filler
+    }
+  }
+}
+
+spec fn is_filled(change: Change, before: Record, after: Record) -> Bool {
+  every name in change.old_fields { after.get(name) == (before.get(name) else change.filler()) }
+}
+
+proof fn fillers_keep_it_converted(change: Change, before: Record, after: Record) {
+  require change.is_converted(before), is_filled(change, before, after)
+  require every name in change.new_fields { after.get(name) == before.get(name) }
+
+  claim change.is_converted(after)
+
+  same_values(after, before, change.old_fields)
+  same_values(after, before, change.new_fields)
+}
+
+// Code in switch_reads could load the record and save it again.
+pub spec fn Plan.can_be_restored(self, stored: Record) -> Bool {
+  @is_ready(:switch_reads, stored)
+    and every change in @changes { change.counterpart(:new_form, stored, stored) is not none }
+}
+
+// Old code would find the same data as new code, and a value in each dropped field with a filler.
+pub spec fn Plan.is_restored(self, stored: Record) -> Bool {
+  every change in @changes {
+    change.is_converted(stored)
+      and (change.filler() is none or every name in change.old_fields { stored.has(name) })
+  }
+}
+
+// The old fields hold what a save would give them, or else the filler.
+spec fn has_restored_values(change: Change, before: Record, after: Record) -> Bool {
+  change.counterpart(:new_form, before, before) is some(saved)
+    and every at, name in change.old_fields { after.get(name) == (saved[at] else change.filler()) }
+}
+
+pub spec fn is_at_stake(change: Change, stored: Record, accepting: [Text]) -> Bool {
+  change.would_lose_data(stored) and any name in change.new_fields { not accepting.has(name) }
+}
+
+pub spec fn Plan.would_lose_data(self, stored: Record, accepting: [Text]) -> Bool {
+  any change in @changes { is_at_stake(change, stored, accepting) }
+}
+
+pub spec fn Plan.lists_fields_at_stake(
+  self,
+  names: [Text],
+  stored: Record,
+  accepting: [Text],
+) -> Bool {
+  names.is_empty() == not @would_lose_data(stored, accepting) and every name: Text {
+    names.has(name) == any change in @changes {
+      is_at_stake(change, stored, accepting) and change.new_fields.has(name)
+    }
+  }
 }
