@@ -71,6 +71,26 @@ pub fn Plan.tally_rollback(
   stored: Record,
   accepting: [Text] = [],
 ) {
+  spec before = old counts
+  spec has_switched = before.phase.reads == :new_form
+
+  claim counts.phase == before.phase
+    and counts.total == before.total
+    and counts.seen == before.seen + 1
+  claim counts.unrestorable
+    == before.unrestorable + one_if(has_switched and not @can_be_restored(stored))
+  claim counts.needs_restoring
+    == before.needs_restoring
+      + one_if(has_switched and @can_be_restored(stored) and not @is_restored(stored))
+  claim counts.would_lose_data
+    == before.would_lose_data
+      + one_if(not @fields_at_stake(before.phase, stored, accepting).is_empty())
+  claim if not has_switched {
+    counts.would_lose_data == before.would_lose_data + one_if(@would_lose_data(stored, accepting))
+  }
+
+  claim counts.has_new_fields == before.has_new_fields + one_if(@has_form(:new_form, stored))
+
   var restored: Record? = none
   if counts.phase.reads == :new_form {
     restored = @restore(stored) catch _ {
@@ -95,6 +115,23 @@ pub fn Plan.count_rollback(
   store: [Record],
   accepting: [Text] = [],
 ) -> RollbackCounts {
+  claim result.phase == phase and result.total == store.size and result.seen == store.size
+  claim (result.has_new_fields == 0) == every stored in store { not @has_form(:new_form, stored) }
+  claim if phase.reads == :new_form {
+    (result.unrestorable == 0) == every stored in store { @can_be_restored(stored) }
+  }
+
+  claim if phase.reads == :new_form {
+    (result.needs_restoring == 0)
+      == every stored in store { @is_restored(stored) or not @can_be_restored(stored) }
+  }
+
+  claim if phase.reads == :old_form { result.unrestorable == 0 and result.needs_restoring == 0 }
+  claim if phase.reads == :old_form {
+    (result.would_lose_data == 0)
+      == every stored in store { not @would_lose_data(stored, accepting) }
+  }
+
   var counts = RollbackCounts { phase, total: store.size }
   for stored in store { @tally_rollback(edit counts, stored, accepting) }
   counts
@@ -243,4 +280,8 @@ pub spec fn Plan.lists_fields_at_stake(
       is_at_stake(change, stored, accepting) and change.new_fields.has(name)
     }
   }
+}
+
+spec fn one_if(holds: Bool) -> Int {
+  if holds { 1 } else { 0 }
 }
