@@ -1,10 +1,12 @@
 // The package's rules, as laws about its real calls. This file is only here for its proofs.
-part proved_changes, proved_mark, proved_saving
+part proved_changes, proved_mark, proved_rollback, proved_saving
 
 import ./changes { Change, Separator }
 import ./phases { Form, Phase }
-import ./plans { Plan }
-import ./records { Record, Value, Values, has_values, put_values, same_values, values_of }
+import ./plans { Plan, is_at_stake }
+import ./records {
+  Record, Value, Values, has_any_value, has_values, put_values, same_values, values_of,
+}
 import ./splitting { is_cut, is_joined, is_text_or_missing, joined, one_part_is_the_whole }
 
 // Code can read what its own phase or a neighbor wrote. In the same form it gets the same record,

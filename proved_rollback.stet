@@ -1,0 +1,135 @@
+// The laws about going back with the rollback job and gate.
+part of proved
+
+// The job's phase reads the same record before and after it, and a second run finds nothing to do.
+// This would fail if either read or the second run was refused.
+pub fn the_rollback_job_changes_nothing_that_is_read(
+  plan: Plan,
+  phase: Phase,
+  stored: Record,
+  accepting: [Text],
+) -> ProofOnly<Bool> {
+  claim succeeds and result
+
+  answer = plan.roll_back(phase, stored, accepting) catch _ { none }
+  replacement = answer else return proof_only(true)
+  before = plan.read(phase, stored)
+  after = plan.read(phase, replacement)
+  again = plan.roll_back(phase, replacement, accepting)
+  proof_only(again is none and every name: Text { after.get(name) == before.get(name) })
+}
+
+// If the gate lets reads go back on a count of the store, the job has nothing left to do for any
+// record in it, and old code finds the same data as new code. This would fail if the job refused.
+pub fn reads_go_back_only_when_restored(
+  plan: Plan,
+  phase: Phase,
+  running: [Phase],
+  store: [Record],
+  accepting: [Text],
+  which: Size,
+) -> Bool {
+  require which < store.size
+
+  claim succeeds and result
+
+  :go_back(previous) =
+    phase.check_rollback(running, plan.count_rollback(phase, store, accepting)) else return true
+  if previous.reads == phase.reads { return true }
+  plan.roll_back(:switch_reads, store[which], accepting) is none
+    and plan.changes.all(change => change.is_converted(store[which]))
+}
+
+// New code left a record in any state. It's restored, the gate lets double writing stop, the new
+// form is cleared, and the plan is carried out again. This returns what new code then reads, or
+// none if the record couldn't be restored or the gate waited. Only accepted fields can have
+// changed.
+pub fn a_record_survives_a_rollback(plan: Plan, stored: Record, accepting: [Text]) -> Record? {
+  claim if accepting.is_empty() { succeeds }
+  claim if succeeds and result is some(seen) {
+    every name: Text {
+      plan.has_field(:old_form, name) or accepting.has(name) or seen.get(name) == stored.get(name)
+    }
+  }
+
+  answer = plan.roll_back(:switch_reads, stored, accepting) catch _ { return none }
+  restored = answer else copy stored
+  counts = plan.count_rollback(:write_both, [restored], accepting)
+  if Phase.write_both.check_rollback([:write_both], counts) is :wait(_) { return none }
+  prove not plan.would_lose_data(restored, accepting)
+
+  cleared = plan.roll_back(:add_new, restored, accepting) else copy restored
+  prove every at in 0..plan.changes.size {
+    not accepting.is_empty()
+      or (plan.changes[at].is_convertible(cleared)
+        and not plan.changes[at].has_only_new_form(cleared))
+  } by {
+    same_old_values(plan, at, cleared, restored)
+    if accepting.is_empty() {
+      the_old_form_converts(plan.changes[at], restored, cleared, accepting)
+    }
+  }
+
+  rebuilt = plan.migrate(:backfill, cleared) else copy cleared
+  prove every change in plan.changes {
+    change.is_converted(rebuilt) and change.is_rebuildable(rebuilt)
+  } by {
+    if change.is_converted(cleared) {
+      prove not has_any_value(values_of(cleared, change.new_fields))
+    }
+  }
+
+  prove every at in 0..plan.changes.size {
+    every name in plan.changes[at].new_fields {
+      accepting.has(name) or rebuilt.get(name) == restored.get(name)
+    }
+  } by {
+    same_old_values(plan, at, rebuilt, restored)
+    rebuilding_gives_the_same(plan.changes[at], restored, rebuilt, accepting)
+  }
+
+  plan.read(:switch_reads, rebuilt)
+}
+
+proof fn the_old_form_converts(change: Change, before: Record, after: Record, accepting: [Text]) {
+  require accepting.is_empty(),
+    change.is_converted(before),
+    not is_at_stake(change, before, accepting)
+  require values_of(after, change.old_fields) == values_of(before, change.old_fields)
+
+  claim change.is_convertible(after)
+
+  if change.new_fields.size > 0 { prove not accepting.has(change.new_fields[0]) }
+}
+
+proof fn same_old_values(plan: Plan, at: Size, a: Record, b: Record) {
+  require at < plan.changes.size
+  require every name: Text {
+    plan.has_field(:new_form, name) or a.get(name) == b.get(name)
+  }
+
+  claim values_of(a, plan.changes[at].old_fields) == values_of(b, plan.changes[at].old_fields)
+
+  prove every name in plan.changes[at].old_fields {
+    plan.has_field(:old_form, name) and not plan.has_field(:new_form, name)
+  }
+
+  same_values(a, b, plan.changes[at].old_fields)
+}
+
+proof fn rebuilding_gives_the_same(
+  change: Change,
+  before: Record,
+  after: Record,
+  accepting: [Text],
+) {
+  require change.is_converted(before), not is_at_stake(change, before, accepting)
+  require change.is_converted(after), change.is_rebuildable(after)
+  require values_of(after, change.old_fields) == values_of(before, change.old_fields)
+
+  claim every name in change.new_fields {
+    accepting.has(name) or after.get(name) == before.get(name)
+  }
+
+  same_values(after, before, change.new_fields)
+}
