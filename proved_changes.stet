@@ -8,6 +8,7 @@ pub proof fn a_renamed_field_is_equal(from: Str, to: Str, older: Record, newer: 
   claim change.says_the_same(older, newer) == (older.get(from) == newer.get(to))
   claim change.is_convertible(older)
   claim change.counterpart(:new_form, newer, none) is not none
+  claim change.would_lose_data(newer) == (newer.has(to) and not newer.has(from))
 }
 
 pub proof fn a_split_keeps_the_text(
@@ -80,6 +81,7 @@ pub proof fn an_added_field_starts_at_its_initial_value(
   claim change.says_the_same(older, newer) == is_filled_in
   claim change.counterpart(:old_form, older, none) is some([value]) and value == initial
   claim (change.counterpart(:new_form, newer, none) is not none) == is_filled_in
+  claim change.would_lose_data(newer) == (newer.has(field) and newer.get(field) != initial)
 }
 
 pub proof fn a_dropped_field_gets_its_filler(
@@ -92,4 +94,5 @@ pub proof fn a_dropped_field_gets_its_filler(
 
   claim change.says_the_same(older, newer)
   claim change.counterpart(:new_form, newer, none) is some([value]) and value == filler
+  claim change.filler() == filler
 }

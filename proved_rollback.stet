@@ -91,6 +91,79 @@ pub fn a_record_survives_a_rollback(plan: Plan, stored: Record, accepting: [Text
   plan.read(:switch_reads, rebuilt)
 }
 
+// Old code goes on saving during a rollback, and from add_new down its saves erase the new form. If
+// a save leaves a converted change's fields alone, backfill gives back that change's new values.
+// This returns the backfilled record, or none if the gate waited or a call was refused.
+pub fn a_save_during_a_rollback_loses_nothing(
+  plan: Plan,
+  writer: Phase,
+  running: [Phase],
+  store: [Record],
+  accepting: [Text],
+  which: Size,
+  record: Record,
+  at: Size,
+) -> Record? {
+  require writer.reads == :old_form, which < store.size, at < plan.changes.size
+
+  spec change = plan.changes[at]
+
+  require plan.changes[at].is_converted(store[which])
+  require values_of(record, plan.changes[at].old_fields)
+    == values_of(store[which], plan.changes[at].old_fields)
+
+  claim if result is some(after) {
+    every name in change.new_fields {
+      after.get(name) == store[which].get(name) or (not writer.writes_both and accepting.has(name))
+    }
+  }
+
+  before = store[which]
+  counts = plan.count_rollback(:write_both, store, accepting)
+  if not writer.writes_both and Phase.write_both.check_rollback(running, counts) is :wait(_) {
+    return none
+  }
+
+  saved = plan.write(writer, record, replacing: before) catch _ { return none }
+  migrated = plan.migrate(:backfill, saved) catch _ { return none }
+  rebuilt = migrated else copy saved
+  proof same_old_values(plan, at, rebuilt, saved)
+  proof if writer.writes_both {
+    prove values_of(saved, change.new_fields) == values_of(before, change.new_fields)
+    prove change.is_converted(saved)
+    same_values(rebuilt, before, change.new_fields)
+  } else {
+    prove identical(saved, record)
+    prove not plan.would_lose_data(before, accepting)
+    prove every name in change.new_fields {
+      plan.has_field(:new_form, name) and not saved.has(name)
+    }
+
+    prove not has_any_value(values_of(saved, change.new_fields))
+    rebuilding_gives_the_same(change, before, rebuilt, accepting)
+  }
+
+  rebuilt
+}
+
+// The cost can be seen before starting. Once reads have switched, the fields at stake are those
+// that write_both will find in the restored record.
+pub fn the_loss_is_known_in_advance(
+  plan: Plan,
+  phase: Phase,
+  stored: Record,
+  accepting: [Text],
+) -> ProofOnly<Bool> {
+  require phase.reads == :new_form
+
+  claim result
+
+  now = plan.fields_at_stake(phase, stored, accepting)
+  answer = plan.roll_back(:switch_reads, stored, accepting) catch _ { none }
+  later = plan.fields_at_stake(:write_both, answer else stored, accepting)
+  proof_only(every name: Text { now.has(name) == later.has(name) })
+}
+
 proof fn the_old_form_converts(change: Change, before: Record, after: Record, accepting: [Text]) {
   require accepting.is_empty(),
     change.is_converted(before),

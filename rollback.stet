@@ -54,6 +54,10 @@ pub fn Plan.fields_at_stake(
     @lists_fields_at_stake(result, stored, accepting)
   }
 
+  claim if phase.reads == :new_form and @restore(stored) returns restored {
+    @lists_fields_at_stake(result, restored else stored, accepting)
+  }
+
   restored = if phase.reads == :new_form {
     @restore(stored) catch _ { none }
   } else {
