@@ -33,8 +33,5 @@ None.
 - A refused write names the change's fields in the writer's form, or its other fields if it has none there.
 - The gate doesn't stop at the point of no return. The plan only marks it.
 - A save in `stop_old_writes` erases the old form even if a caller's `backward` can't take back a value that the save left alone. That record then counts as one that can't be restored.
-- In `switch_reads`, the rollback job gives what loading and saving the record there would store, and is refused as they would be. A dropped field that's missing also gets its filler. In `add_new` it clears the new fields, and refuses a record that would lose data. In other phases it does nothing.
-- A change would lose data if its new fields hold a value, converting its old form wouldn't give exactly those fields, and it's converted or has no old values. From `switch_reads` on, a record is judged as restored if it can be, and otherwise as stored. A change is excused only if the loss of all its new fields is accepted.
-- The rollback gate needs a listed copy, and each in this phase or the one before. Counts of this phase that saw every record must show none that can't be restored (`stop_old_writes`, `switch_reads`), needs restoring (`switch_reads`), would lose data (`write_both`) or has new fields (`add_new`).
 - The rollback gate gives the first reason that applies: nothing is earlier, no copy is listed, a copy is in another phase, the counts are missing, from another phase or not of every record, and then the records, with those that can't be restored first. A scan that saw more records than the total is refused like one that saw fewer. A step that needs no counts ignores any that it's given.
 - An accepted name that isn't one of the plan's new fields excuses nothing, and isn't an error.

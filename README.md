@@ -1,6 +1,6 @@
 # expand_contract
 
-A live service can't rename or split a field in one move while older copies of it are running. This Stet package plans the change as phases, supplies the record adapters for each, and decides from your record counts when to advance. It does no input or output, so it works with any store.
+A live service can't rename or split a field in one move while older copies of it are running. This Stet package plans the change as phases, supplies the record adapters for each, and decides from your record counts when to advance, or to go back. It does no input or output, so it works with any store.
 
 Add it with `stet add PATH acme/expand_contract`, under a scope of your choice.
 
@@ -44,7 +44,7 @@ demo/main.stet takes a small table through every phase.
 | `remove_old` | new | new | strips old fields | every record converted, and no old fields |
 | `finished` | new | new | | |
 
-Your code works with records in the form that its phase reads. `plan.point_of_no_return()` is the first phase from which going back to the old form would lose data. That's `stop_old_writes` if every change is reversible, and otherwise `switch_reads`.
+Your code works with records in the form that its phase reads. `plan.point_of_no_return()` is the first phase from which going back to the old form, without the rollback job and gate, would lose data. That's `stop_old_writes` if every change is reversible, and otherwise `switch_reads`.
 
 **Values have to fit both forms from `add_new` to `stop_old_writes`,** including those two. They store only one form, but run beside a phase that writes both. So `add_new` refuses what `write_both` would refuse in a new record, and `stop_old_writes` what `switch_reads` would, with the same error. They skip a change if the save replaces a record and leaves all of that change's fields as they're stored, or still missing. So a bad value from `original` or `remove_old` doesn't block other edits there.
 
@@ -78,17 +78,83 @@ A change is reversible if the old form can hold everything that the new form can
 
 Each call on a record takes about a microsecond or two for a handful of fields.
 
+## Going back
+
+You can take a rollout back from any phase, one phase at a time.
+
+```stet
+import acme/expand_contract { Change, Phase, Plan, Record }
+
+fn main() {
+  plan = Plan.new(["mail"], [Change.rename("mail", "email"), Change.add("tier", :text("free"))])
+
+  // This was saved in stop_old_writes, so it has no old fields.
+  var store: List<Record> = [Map.of_pairs([("email", :text("a@x")), ("tier", :text("gold"))])]
+  var phase = Phase.stop_old_writes
+  for step in plan.rollback_steps(from: phase) {
+    Console.print("{step.phase.name}: {step.instruction}")
+  }
+
+  // See the cost before you start, and decide what you can do without.
+  Console.print(plan.fields_at_stake(phase, store[0]).join(" "))  // tier
+  accepting: List<Text> = ["tier"]
+
+  while phase != :original {
+    for edit stored in store {
+      if plan.roll_back(phase, stored, accepting) is some(replacement) { stored = replacement }
+    }
+
+    match phase.check_rollback(running: [phase], plan.count_rollback(phase, store, accepting)) {
+      :go_back(previous) => phase = previous  // Deploy it to every copy before you go on.
+      :wait(reason) => {
+        Console.print("{reason}")
+        return
+      }
+    }
+  }
+
+  Console.print(store[0].keys().join(" "))  // mail
+}
+```
+
+| To go back from | `roll_back` | The counts must show |
+|-|-|-|
+| `finished`, `remove_old` | | |
+| `stop_old_writes` | | nothing that can't be restored |
+| `switch_reads` | restores the old fields | nothing that can't be restored, or needs restoring |
+| `backfill` | | |
+| `write_both` | | nothing that would lose data |
+| `add_new` | clears the new fields | no new fields |
+
+| Call | What it does |
+|-|-|
+| `plan.rollback_steps(from)` | Lists the phases down to `original`, with what to do in each, including the changes to the schema. |
+| `plan.roll_back(phase, stored, accepting)` | Returns the record's replacement, or none if it wouldn't change. Run it over the store. |
+| `plan.fields_at_stake(phase, stored, accepting)` | Lists all the new fields of each change that would lose data, in the plan's order. |
+| `plan.count_rollback(phase, store, accepting)` | Counts a list of records, in any phase. For a scan, call `plan.tally_rollback(edit counts, stored, accepting)` on each. |
+| `phase.check_rollback(running, counts)` | Returns `:go_back(previous)` or `:wait(reason)`. Each copy must be in this phase or the one before, so you can take back a deployment that's half done. |
+
+**Restoring** gives what loading and saving the record in `switch_reads` would store, and is refused as they would be. A dropped field that's missing also gets its filler, even if the record never had that field.
+
+**A change would lose data** if its new fields hold a value, converting its old form wouldn't give exactly those fields, and it's either converted or has no old values. So a stale new form is no loss. From `switch_reads` on, a record is judged as restored, if it can be, and otherwise as stored. In `add_new`, `roll_back` refuses such a record with `:would_lose_data`.
+
+**`accepting`** lists the fields whose loss you accept, and is empty by default. A change is excused only if all its new fields are listed. Decide before you leave `write_both`, since every save in `add_new` erases the new form.
+
+**The limit: old values that were erased can only be worked out again from the new ones, and the count can't see that loss.** Saves erase them from `stop_old_writes` on, and so does `migrate` in `remove_old`. A zip "02134" that was converted to the number 2134 comes back as "2134", a merged text is cut at its first separators, and a dropped field comes back as its filler, or not at all. None of those is at stake, since new code would get the same values again.
+
 ## What you have to do
 - Load and replace each record in one transaction, or by compare-and-swap, in the service and in the migration job. Store the whole result, and clear the fields that it leaves out.
 - List every live copy and job in `running`. An empty list gets `:wait(:no_copy_listed)`, since a failed lookup gives one too. If you've stopped the service, list the phase that it will start in.
-- Count only after every copy has reached the phase, and count again after a rollback.
-- Go back one phase at a time, and never to a phase that reads the old form once any copy has run the point of no return.
+- Count only after every copy has reached the phase, and count again after a rollback. To go back, count only once no copy or job is left in a later phase.
+- Go back one phase at a time. Once any copy has run the point of no return, do it only through `check_rollback`.
+- When you put the old fields back in the schema, give them no default. It would disagree with the new form, and `read` would refuse the record.
+- If a record can't be restored, `roll_back(:switch_reads, stored)` says why. For `:unconvertible`, correct those values and save it. For `:unconverted`, see the last item here.
 - If a record counts as `:unconvertible` in `add_new`, correct its values and save it in that phase. After a rollback, saving it may be enough, since that discards a stale new form which backfill couldn't tell from a right one.
 - If `migrate` fails with `:unconvertible`, correct that record's values. If it fails with `:only_in_new_form`, the record has new values and no old ones. Where those are left over from a rollback, `read` and `write` it in `backfill` to discard them.
 - If a record turns up unconverted after reads have switched, as when an unlisted job wrote it, that phase's `migrate` won't convert it. Call `migrate(:backfill, stored)` on that record alone, which takes its old form to be right.
 
 ## What's proved
-These hold, for calls that return, for any record and any plan of the five built-in changes: rename, split, merge, add and drop. They hold for your own conversions too, with the exceptions under "Where the proofs stop". The laws are in proved.stet and its three parts, and the rest are claims on the functions.
+These hold, for calls that return, for any record and any plan of the five built-in changes: rename, split, merge, add and drop. They hold for your own conversions too, with the exceptions under "Where the proofs stop". The laws are in proved.stet and its four parts, and the rest are claims on the functions.
 
 **Reading and writing**
 - Whatever a phase writes, that phase and its neighbors can read. A reader of the same form gets the same record, and a reader of the other gets the same data:
@@ -109,11 +175,23 @@ These hold, for calls that return, for any record and any plan of the five built
 - Code with no adapters may change a record's old form after a rollback, and leave its new one. Once the gate has let double writing start again, backfill leaves that record with the new form of what it now holds, or refuses it.
 - In `remove_old`, `migrate` strips the old fields from a record that's converted, and from no other.
 
-**The gate**
+**The gate, going forward**
 - It advances one phase at a time, and only when at least one copy is listed, and all of them are in the current one. A store that's ready is then never held up.
 - It lets double writing start only if the counts are for this phase, add up to the total, and show nothing unconvertible. With counts from `plan.count`, every record can then be loaded and saved again.
 - It lets reads switch only if such counts also show nothing unconverted. With counts from `plan.count`, every record is then converted, and at `finished` none has old fields.
 - `tally` adds one to the count that `state_of` names. A record is unconvertible if any one of its changes is unconverted and can't convert it, or if double writing hasn't started and it has a new form that only your `backward` conversion matches with the old.
+
+**Going back**
+- Say that a record is restored, the gate lets double writing stop, and the record is cleared and backfilled again. New code then gets the same values, in every field that you didn't accept. If you accepted none, neither clearing nor backfill refuses it.
+- Old code may save a converted record on the way. If it leaves a change's fields alone, backfill gives that change the same new values, or refuses the record. The one exception is a loss that you accepted, in a save from `add_new` down.
+- With counts from `plan.count_rollback`, reads go back only when every record is converted, and `roll_back` would neither change nor refuse any.
+- `roll_back` never changes what its phase reads, and a second run finds nothing to do. It does nothing outside `switch_reads` and `add_new`.
+- In `switch_reads` it refuses just the records that couldn't be loaded and saved there, and gives the rest the old values that a save would, or else the filler. In `add_new` it refuses just those with fields at stake, and clears the rest.
+- The fields at stake are those that the rule above gives. From `switch_reads` on, they're the ones that `write_both` will find once the record is restored.
+- `tally_rollback` adds one to each count that the record falls under, and to no other.
+- The gate goes back one phase, just when a copy is listed, each is in this phase or the one before, and any counts that the table asks for are of this phase, saw every record and show what it says.
+- `rollback_steps` lists each phase from the given one down to `original`.
+- `roll_back` and `fields_at_stake` never panic, unless memory runs out.
 
 **The point of no return**
 - It isn't too late. A record that's saved before it reads back the same after going back to the old form and backfilling again. Before it, `migrate` leaves the old form alone, and adds nothing that can't be worked out from that.
@@ -126,14 +204,16 @@ These hold, for calls that return, for any record and any plan of the five built
 ### Where the proofs stop
 - Each is about one record, or one count of the store. They can't see whether you replace records atomically, list every copy, or count again after a rollback.
 - They cover code that uses the adapters, which only `original` may do without.
-- For `convert` and `custom`, they take your conversions as given. The same data then means what "converted" does in NOTES.md, and a write is also refused if your conversions can't give it both forms. Such a plan may panic, and its mark may be too early. A save that erases the other form may also stop a neighbor that could save the record before. That happens to `switch_reads` after a save in `stop_old_writes`, if `backward` can't take back a value that `forward` gave.
+- For `convert` and `custom`, they take your conversions as given. The same data then means what "converted" does in NOTES.md, and a write is also refused if your conversions can't give it both forms. Such a plan may panic, and its mark may be too early. A save that erases the other form may also stop a neighbor that could save the record before. That happens to `switch_reads` after a save in `stop_old_writes`, if `backward` can't take back a value that `forward` gave. That record then counts as one that can't be restored.
 
 ### Only tested
 - That `convert` and `custom` pass the right values to the right conversion, and aren't reversible by default.
 - Whole rollouts, with two phases running at once, rollbacks and original code that has no adapters, against a hand-written model.
+- Whole rollbacks through the gate and forward again, with two phases saving all along, against a hand-written model. The proofs take one job or one save at a time.
+- That `count_rollback` gives the sum of its records' tallies. The proofs only say when the counts that the gate looks at are zero.
 - Two neighbors that take turns editing a record, with good and bad values, against a hand-written list of what fits.
-- That the example above and the demo work in a program that has added the package.
-- Which error a refused plan gets, which fields a refusal names, which reason the gate gives, and all wording.
+- That the examples above and the demo work in a program that has added the package.
+- Which error a refused plan gets, which fields a refusal names, which error a refused restore gets, the order of the fields at stake, which reason a gate gives, and all wording.
 
 ### Checked at run time
 - A change that you call reversible is held to that on each write in `switch_reads` or `stop_old_writes` that creates a record or changes those fields, which is refused if the old form can't hold it.

@@ -93,8 +93,8 @@ pub fn Plan.has_field(self, form: Form, name: Str) -> Bool {
   }
 }
 
-// The first phase from which going back to the old form would lose data. Once any copy of the
-// service has run it, the store may hold values that only the new form has.
+// The first phase from which going back to the old form, without the rollback job and gate, would
+// lose data. Once any copy has run it, the store may hold values that only the new form has.
 pub fn Plan.point_of_no_return(self) -> Phase {
   if @changes.all(change => change.is_reversible) { :stop_old_writes } else { :switch_reads }
 }
