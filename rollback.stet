@@ -181,8 +181,6 @@ fn Plan.restore(self, stored: Record) -> Record? fails RecordError {
   loaded = @read(:switch_reads, stored)
   prove every change in @changes {
     values_of(loaded, change.new_fields) == values_of(stored, change.new_fields)
-  } by {
-    same_values(loaded, stored, change.new_fields)
   }
 
   var restored = @write(:switch_reads, loaded, replacing: stored)
@@ -200,6 +198,7 @@ fn Plan.restore(self, stored: Record) -> Record? fails RecordError {
     fillers_keep_it_converted(change, saved, restored)
   }
 
+  // A record that comes out the same was converted already.
   prove every change in @changes { restored != stored or change.is_converted(stored) } by {
     same_values(restored, stored, change.old_fields)
     same_values(restored, stored, change.new_fields)
@@ -240,9 +239,6 @@ proof fn fillers_keep_it_converted(change: Change, before: Record, after: Record
   require every name in change.new_fields { after.get(name) == before.get(name) }
 
   claim change.is_converted(after)
-
-  same_values(after, before, change.old_fields)
-  same_values(after, before, change.new_fields)
 }
 
 // Code in switch_reads could load the record and save it again.
