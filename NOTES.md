@@ -28,10 +28,10 @@ None.
 - Split and merge convert only text. A missing field splits into missing fields.
 - A merge skips missing parts, and counts as reversible. Nothing can tell where an edited text should be cut, so it's cut at its first separators.
 - A caller's own conversion is taken not to be reversible unless it says so, which may put the mark a phase early.
-- If no copy is listed, the gate gives that reason before any about counts. In `finished`, it says that the plan is finished.
-- A copy that's ahead holds up the gate, as one that's behind does.
+- If no copy is listed, the forward gate gives that reason before any about counts. In `finished`, it says that the plan is finished.
+- A copy that's ahead holds up the forward gate, as one that's behind does.
 - A refused write names the change's fields in the writer's form, or its other fields if it has none there.
-- The gate doesn't stop at the point of no return. The plan only marks it.
+- The forward gate doesn't stop at the point of no return. The plan only marks it.
 - A save in `stop_old_writes` erases the old form even if a caller's `backward` can't take back a value that the save left alone. That record then counts as one that can't be restored.
 - The rollback gate gives the first reason that applies: nothing is earlier, no copy is listed, a copy is in another phase, the counts are missing, from another phase or not of every record, and then the records, with those that can't be restored first. A scan that saw more records than the total is refused like one that saw fewer. A step that needs no counts ignores any that it's given.
 - An accepted name that isn't one of the plan's new fields excuses nothing, and isn't an error.
