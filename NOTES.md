@@ -1,9 +1,15 @@
 # Notes
 
 ## Open questions about the spec
-None.
+**Is it enough to skip ahead only from `write_both` and `stop_old_writes`?** The ticket "Skip ahead when the records are ready" also asks for skips from three other phases. They would break the rules below, so there the gate names the next phase. Copies in the phase that's being left go on saving until the deployment is complete, which no count can show.
+- From `original` or `add_new` to `switch_reads` breaks rules 1 and 2. With mail renamed to email, such a copy stores a mail and no email, and `switch_reads` refuses to read that record.
+- From `switch_reads` to `finished` breaks rule 7. With tier added, a copy in `finished` may clear it, and one in `switch_reads` then can't save that record. Where a plan has old fields, `switch_reads` also writes them back while `finished` drops them from the schema.
+
+Some plans could make those skips safely, such as one that only drops fields, from `original`. But the gate isn't given the plan, and an unsafe plan can give the same counts. Should it be given the plan?
 
 ## Rules that must always hold
+Two phases are neighbors if the gate can have them running side by side: each phase and the next, and the two ends of a skip.
+
 1. Code in any phase can read what code in a neighboring phase writes, and gets the values that were written.
 2. Reads never switch while unconverted records remain, and that includes one whose new form went stale during a rollback.
 3. Going back before the marked phase loses no data, even without the rollback job and gate. The mark is on the first phase where that could.
@@ -16,6 +22,7 @@ None.
 10. Going back through the rollback gate loses nothing that new code stored, unless the caller accepted the loss or someone edited those fields. Carrying out the plan again gives new code the same values.
 11. Reads never go back while a record needs restoring or can't be restored.
 12. The rollback job never changes what its phase reads.
+13. Without the option to skip ahead, the gate names only the next phase. The option changes only which phase is named, and never whether the gate waits, or why.
 
 ## Other rules
 - The mark is about going back to code that knows only the old form, without the rollback job and gate. It stays passed once any copy has run that phase.
@@ -31,6 +38,7 @@ None.
 - If no copy is listed, the forward gate gives that reason before any about counts. In `finished`, it says that the plan is finished.
 - A copy that's ahead holds up the forward gate, as one that's behind does.
 - A refused write names the change's fields in the writer's form, or its other fields if it has none there.
+- A deployment that skips a phase can't be taken back while it's half done, since the rollback gate waits for a copy that's two phases behind.
 - The forward gate doesn't stop at the point of no return. The plan only marks it.
 - A save in `stop_old_writes` erases the old form even if a caller's `backward` can't take back a value that the save left alone. That record then counts as one that can't be restored.
 - The rollback gate gives the first reason that applies: nothing is earlier, no copy is listed, a copy is in another phase, the counts are missing, from another phase or not of every record, and then the records, with those that can't be restored first. A scan that saw more records than the total is refused like one that saw fewer. A step that needs no counts ignores any that it's given.
