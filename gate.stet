@@ -54,11 +54,23 @@ pub Reason is Shown {
 
 // Says whether to go on from this phase. `running` has the phase of each live copy of the service,
 // including its background jobs, or the phase that a stopped service will start in. Counts are only
-// needed where the answer depends on them.
-pub fn Phase.check_advance(self, running: [Phase], counts: Counts? = none) -> Decision {
+// needed where the answer depends on them. With `skip_ahead`, it passes over backfill or remove_old
+// if the counts show that its job has nothing to do.
+pub fn Phase.check_advance(
+  self,
+  running: [Phase],
+  counts: Counts? = none,
+  skip_ahead: Bool = false,
+) -> Decision {
   spec is_deployed = running.has(self) and every other in running { other == self }
+  spec should_skip = skip_ahead
+    and counts is some(given)
+    and given.show_all_converted(self)
+    and (self == :write_both or (self == :stop_old_writes and given.both_forms == 0))
 
-  claim if result is :advance(to) { Int(to) == Int(self) + 1 and is_deployed }
+  claim if result is :advance(to) {
+    Int(to) == Int(self) + (if should_skip { 2 } else { 1 }) and is_deployed
+  }
 
   // Double writing doesn't start until every record is counted as one that can be converted.
   claim if result is :advance(:write_both) {
@@ -66,7 +78,7 @@ pub fn Phase.check_advance(self, running: [Phase], counts: Counts? = none) -> De
   }
 
   // Reads don't switch, and nothing later happens, until every record is counted as converted.
-  claim if result is :advance(_) and Int(self) >= Int(Phase.backfill) {
+  claim if result is :advance(to) and Int(to) >= Int(Phase.switch_reads) {
     counts is some(given) and given.show_all_converted(self)
   }
 
@@ -102,7 +114,20 @@ pub fn Phase.check_advance(self, running: [Phase], counts: Counts? = none) -> De
     if taken.objection(self, next) is some(reason) { return :wait(reason) }
   }
 
+  if skip_ahead and @skips_to() is some(further) and counts is some(taken) {
+    if taken.objection(self, further) is none { return :advance(further) }
+  }
+
   :advance(next)
+}
+
+// Copies in the phase that's being left go on saving until the deployment is complete. So a skip
+// may only pass over a phase that reads and writes as one of its two ends does. Saves before
+// write_both leave records unconverted, and switch_reads can't save all that finished may store.
+table Phase.skips_to(self) -> Phase? {
+  :write_both      => :switch_reads
+  :stop_old_writes => :finished
+  else             => none
 }
 
 fn Counts.objection(self, phase: Phase, next: Phase) -> Reason? {
