@@ -1,6 +1,6 @@
 // A copy that writes one form runs beside one that writes both, and mustn't store what that one
 // can't save.
-import expand_contract { Change, Phase, Plan, Record, Value }
+import expand_contract { Change, Counts, Phase, Plan, Record, Value }
 import ./helpers {
   add_tier, convert_zip, drop_fax, merge_address, plan_of, record, rename_mail, split_name,
   zip_to_number,
@@ -105,6 +105,21 @@ fn fits(field: Str, value: Value?) -> Bool {
   }
 }
 
+// Each pair of phases that the gate can have running side by side, with or without a skip.
+fn neighbors() -> List<(Phase, Phase)> {
+  var pairs = List<(Phase, Phase)>()
+  for phase in Phase.all {
+    for skip_ahead in [false, true] {
+      decision = phase.check_advance([phase], Counts { phase, total: 0 }, skip_ahead)
+      if decision is :advance(later) { pairs.push_unique((phase, later)) }
+    }
+  }
+
+  pairs
+}
+
+expect neighbors().size == 9
+
 data Edit { is_by_later_phase: Bool, change: u8, field: u8, content: Content }
 
 test "of two neighbors that edit a record, only the one that brings in a bad value is refused" (
@@ -115,8 +130,7 @@ test "of two neighbors that edit a record, only the one that brings in a bad val
     [rename_mail(), convert_zip(), split_name(), merge_address(), add_tier(), drop_fax()],
   )
 
-  for earlier in Phase.all {
-    later = earlier.next() else continue
+  for (earlier, later) in neighbors() {
     var stored =
       plan.write(earlier, record(if earlier.reads == :old_form { "" } else { "tier=a" }), none)
     for step in edits {

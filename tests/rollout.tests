@@ -45,6 +45,7 @@ type Service {
   plan: Plan,
   groups: List<Group>,
   rng: random.Rng,
+  skip_ahead: Bool,
   phase: Phase = :original,
   leaving: Phase = :original,  // Some copies still run this, until a deployment is complete.
   furthest: Phase = :original,
@@ -113,7 +114,7 @@ fn Service.migrate(edit self, phase: Phase, at: Size) {
 
 fn Service.try_to_advance(edit self) {
   counts = @plan.count(@phase, @store)
-  :advance(next) = @phase.check_advance([@leaving, @phase], counts) else return
+  :advance(next) = @phase.check_advance([@leaving, @phase], counts, @skip_ahead) else return
   @phase = next
   if @furthest.is_before(next) { @furthest = next }
 }
@@ -156,7 +157,11 @@ test "no copy ever reads a wrong value, going forward or back" (seed: u32, is_re
     groups.extend(irreversible_groups)
   }
 
-  var service = Service { plan: plan_of(changes), groups, rng: random.new(seed) }
+  skip_ahead = each(false, true)
+  var service = Service { plan: plan_of(changes), groups, rng: random.new(seed), skip_ahead }
+
+  // An empty store looks ready for anything, until a copy that's being replaced saves a record.
+  if each(false, true) { service.try_to_advance() }
   service.create(:original)
   for _ in 0..200 {
     service.take_a_step()
