@@ -103,8 +103,8 @@ pub fn Phase.check_advance(
   if running.is_empty() { return :wait(:no_copy_listed) }
 
   // Only neighbors can read each other's records, so no copy may be left two phases behind.
-  for other in running {
-    if other != self { return :wait(:copy_in_other_phase(other)) }
+  if running.first_where(other => other != self) is some(stray) {
+    return :wait(:copy_in_other_phase(stray))
   }
 
   // Writing both forms refuses a record that can't be converted, so those have to be corrected

@@ -1,8 +1,8 @@
 // The package's rules, as laws about its real calls. This file is only here for its proofs.
-part proved_changes, proved_mark, proved_rollback, proved_saving
+part proved_changes, proved_mark, proved_rollback, proved_saving, proved_skipping
 
 import ./changes { Change, Separator }
-import ./phases { Form, Phase }
+import ./phases { Counts, Form, Phase }
 import ./plans { Plan, is_at_stake }
 import ./records {
   Record, Value, Values, has_any_value, has_values, put_values, same_values, values_of,
@@ -19,7 +19,7 @@ pub fn neighbors_can_read(
   record: Record,
   replacing: Record?,
 ) -> Record? {
-  require -1 <= Int(writer) - Int(reader) <= 1
+  require may_run_together(writer, reader)
 
   claim succeeds
   claim if succeeds and result is some(seen) {
@@ -73,13 +73,15 @@ pub fn double_writing_starts_only_when_savable(
   phase: Phase,
   running: [Phase],
   store: [Record],
+  skip_ahead: Bool,
   at: Size,
 ) {
   require at < store.size
 
   claim succeeds
 
-  if phase.check_advance(running, plan.count(phase, store)) != :advance(:write_both) { return }
+  counts = plan.count(phase, store)
+  if phase.check_advance(running, counts, skip_ahead) != :advance(:write_both) { return }
   loaded = plan.read(:write_both, store[at])
   prove every change in plan.changes {
     values_of(loaded, change.old_fields) == values_of(store[at], change.old_fields)
@@ -96,9 +98,10 @@ pub proof fn reads_switch_only_when_converted(
   phase: Phase,
   running: [Phase],
   store: [Record],
+  skip_ahead: Bool,
 ) {
   claim if plan.count(phase, store) returns counts
-      and phase.check_advance(running, counts) is :advance(next)
+      and phase.check_advance(running, counts, skip_ahead) is :advance(next)
       and next.reads != phase.reads {
     every stored in store {
       every change in plan.changes { change.is_converted(stored) }
@@ -113,6 +116,7 @@ pub fn backfill_leaves_nothing_stale(
   plan: Plan,
   running: [Phase],
   store: [Record],
+  skip_ahead: Bool,
   which: Size,
   earlier: Record,
   at: Size,
@@ -128,7 +132,8 @@ pub fn backfill_leaves_nothing_stale(
     values_of(after, change.new_fields) == change.counterpart(:old_form, store[which], none)
   }
 
-  if Phase.add_new.check_advance(running, plan.count(:add_new, store)) is :wait(_) { return none }
+  counts = plan.count(:add_new, store)
+  if Phase.add_new.check_advance(running, counts, skip_ahead) is :wait(_) { return none }
   stored = store[which]
 
   // This call shows the prover what the count found out about this record.
@@ -155,9 +160,15 @@ proof fn a_built_in_leftover_that_agrees_is_right(change: Change, earlier: Recor
 }
 
 // If the gate lets the plan finish on a count of the store, the old fields can be dropped.
-pub proof fn finishes_only_when_clean(plan: Plan, phase: Phase, running: [Phase], store: [Record]) {
+pub proof fn finishes_only_when_clean(
+  plan: Plan,
+  phase: Phase,
+  running: [Phase],
+  store: [Record],
+  skip_ahead: Bool,
+) {
   claim if plan.count(phase, store) returns counts
-      and phase.check_advance(running, counts) is :advance(:finished) {
+      and phase.check_advance(running, counts, skip_ahead) is :advance(:finished) {
     every stored in store {
       every name, _ in stored { not plan.has_field(:old_form, name) }
     }

@@ -10,7 +10,7 @@ pub fn no_save_brings_in_what_stops_a_neighbor(
   record: Record,
   replacing: Record?,
 ) {
-  require -1 <= Int(writer) - Int(neighbor) <= 1
+  require may_run_together(writer, neighbor)
 
   claim if fails {
     writer is :add_new | :stop_old_writes and neighbor.writes_both
@@ -46,7 +46,7 @@ pub fn a_neighbor_that_could_save_still_can(
   record: Record,
   before: Record,
 ) {
-  require -1 <= Int(writer) - Int(neighbor) <= 1
+  require may_run_together(writer, neighbor)
   require plan.changes.all(change => change.is_built_in())
 
   claim succeeds
