@@ -44,8 +44,6 @@ pub proof fn no_late_save_undoes_the_count(
     (to.reads == :old_form or plan.is_ready(to, stored))
       and (to != :finished or every name, _ in stored { not plan.has_field(:old_form, name) })
   }
-
-  saving_suits_the_phase(plan, phase, record, replacing)
 }
 
 // If the gate passes over a phase on a count of the store, that phase's job would have neither
