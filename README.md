@@ -74,9 +74,39 @@ A change is reversible if the old form can hold everything that the new form can
 | `plan.migrate(phase, stored)` | Returns the record's replacement, or none if it needs none. Run it over the store. |
 | `plan.count(phase, store)` | Counts a list of records. For a scan, call `plan.tally(edit counts, stored)` on each. |
 | `plan.state_of(phase, stored)` | Says which count a record falls under. |
-| `phase.check_advance(running, counts)` | Returns `:advance(next)` or `:wait(reason)`. |
+| `phase.check_advance(running, counts, skip_ahead)` | Returns `:advance(next)` or `:wait(reason)`. |
 
 Each call on a record takes about a microsecond or two for a handful of fields.
+
+## Skipping ahead
+
+Each phase costs a deployment. With `skip_ahead: true`, the gate passes over `backfill` or `remove_old` if your counts show that its job has nothing to do.
+
+```stet
+import acme/expand_contract { Change, Phase, Plan, Record }
+
+fn main() {
+  plan = Plan.new(["id", "fax"], [Change.drop("fax", :text("n/a"))])
+  store: List<Record> = [Map.of_pairs([("id", :int(1)), ("fax", :text("123"))])]
+
+  phase = Phase.write_both
+  match phase.check_advance(running: [phase], plan.count(phase, store), skip_ahead: true) {
+    :advance(next) => Console.print("deploy {next.name}")  // deploy switch_reads
+    :wait(reason) => Console.print("{reason}")
+  }
+}
+```
+
+| In | If the counts show | It names | That saves a deployment for |
+|-|-|-|-|
+| `write_both` | every record converted | `switch_reads` | a plan that only drops fields, or a store whose records have all been saved in both forms |
+| `stop_old_writes` | every record converted, and no old fields | `finished` | a plan that only adds fields, or a store whose records have all been saved without the old form |
+
+The counts have to be of this phase, and add up to the total. Otherwise nothing is skipped, and `write_both` still needs none to go on to `backfill`. The option is off by default, and never changes whether the gate waits, or why. The plan still lists all eight phases, with the same mark.
+
+**No other phase skips, whatever the counts show,** because its copies go on saving until the deployment is complete. `original` and `add_new` store records that `switch_reads` can't read. `switch_reads` writes the old fields that `finished` drops from the schema, and can't save every record that `finished` may store.
+
+Going back is still one phase at a time, through any that was skipped. To take back a skip that's half deployed, first move the remaining copies up to the phase that was skipped, or finish the deployment.
 
 ## Going back
 
@@ -132,7 +162,7 @@ fn main() {
 | `plan.roll_back(phase, stored, accepting)` | Returns the record's replacement, or none if it wouldn't change. Run it over the store. |
 | `plan.fields_at_stake(phase, stored, accepting)` | Lists all the new fields of each change that would lose data, in the plan's order. |
 | `plan.count_rollback(phase, store, accepting)` | Counts a list of records, in any phase. For a scan, call `plan.tally_rollback(edit counts, stored, accepting)` on each. |
-| `phase.check_rollback(running, counts)` | Returns `:go_back(previous)` or `:wait(reason)`. Each copy must be in this phase or the one before, so you can take back a deployment that's half done. |
+| `phase.check_rollback(running, counts)` | Returns `:go_back(previous)` or `:wait(reason)`. Each copy must be in this phase or the one before, so you can take back a deployment that's half done, unless it skipped a phase. |
 
 **Restoring** gives what loading and saving the record in `switch_reads` would store, and is refused as they would be. A dropped field that's missing also gets its filler, even if the record never had that field.
 
@@ -154,7 +184,7 @@ fn main() {
 - If a record turns up unconverted after reads have switched, as when an unlisted job wrote it, that phase's `migrate` won't convert it. Call `migrate(:backfill, stored)` on that record alone, which takes its old form to be right.
 
 ## What's proved
-These hold, for calls that return, for any record and any plan of the five built-in changes: rename, split, merge, add and drop. They hold for your own conversions too, with the exceptions under "Where the proofs stop". The laws are in proved.stet and its four parts, and the rest are claims on the functions.
+These hold, for calls that return, for any record and any plan of the five built-in changes: rename, split, merge, add and drop. They hold for your own conversions too, with the exceptions under "Where the proofs stop". The laws are in proved.stet and its five parts, and the rest are claims on the functions. A phase's neighbors are the ones before and after it, and the other end of a skip.
 
 **Reading and writing**
 - Whatever a phase writes, that phase and its neighbors can read. A reader of the same form gets the same record, and a reader of the other gets the same data:
@@ -176,7 +206,10 @@ These hold, for calls that return, for any record and any plan of the five built
 - In `remove_old`, `migrate` strips the old fields from a record that's converted, and from no other.
 
 **The gate, going forward**
-- It advances one phase at a time, and only when at least one copy is listed, and all of them are in the current one. A store that's ready is then never held up.
+- It advances only when at least one copy is listed, and all of them are in the current phase. A store that's ready is then never held up.
+- It names the next phase, except that with `skip_ahead` it makes the two skips in the table above, just when the counts show what that says. The option never changes whether it waits, or the reason.
+- With counts from `plan.count`, a skipped phase's `migrate` would have neither changed nor refused any record.
+- It names only a neighbor. No save by a copy that's being replaced leaves a record that the named phase can't read or, if that's `finished`, one with old fields.
 - It lets double writing start only if the counts are for this phase, add up to the total, and show nothing unconvertible. With counts from `plan.count`, every record can then be loaded and saved again.
 - It lets reads switch only if such counts also show nothing unconverted. With counts from `plan.count`, every record is then converted, and at `finished` none has old fields.
 - `tally` adds one to the count that `state_of` names. A record is unconvertible if any one of its changes is unconverted and can't convert it, or if double writing hasn't started and it has a new form that only your `backward` conversion matches with the old.
@@ -208,7 +241,7 @@ These hold, for calls that return, for any record and any plan of the five built
 
 ### Only tested
 - That `convert` and `custom` pass the right values to the right conversion, and aren't reversible by default.
-- Whole rollouts, with two phases running at once, rollbacks and original code that has no adapters, against a hand-written model.
+- Whole rollouts, with two phases running at once, skips, rollbacks and original code that has no adapters, against a hand-written model.
 - Whole rollbacks through the gate and forward again, with two phases saving all along, against a hand-written model. The proofs take one job or one save at a time.
 - That `count_rollback` gives the sum of its records' tallies. The proofs only say when the counts that the gate looks at are zero.
 - Two neighbors that take turns editing a record, with good and bad values, against a hand-written list of what fits.
