@@ -184,50 +184,54 @@ fn main() {
 - If a record turns up unconverted after reads have switched, as when an unlisted job wrote it, that phase's `migrate` won't convert it. Call `migrate(:backfill, stored)` on that record alone, which takes its old form to be right.
 
 ## What's proved
-These hold, for calls that return, for any record and any plan of the five built-in changes: rename, split, merge, add and drop. They hold for your own conversions too, with the exceptions under "Where the proofs stop". The laws are in proved.stet and its five parts, and the rest are claims on the functions. A phase's neighbors are the ones before and after it, and the other end of a skip.
+These hold, for calls that return, for any record and any plan of the five built-in changes: rename, split, merge, add and drop. They hold for your own conversions too, with the exceptions under "Where the proofs stop". The laws are in proved.stet and its five parts, and the rest are claims on the functions.
+
+A phase's *neighbors* are the ones before and after it, and the other end of a skip. A change's two forms *agree* if the old converts to the new. If it isn't reversible, they also agree if the new has a value and converts back to the old. A record is *converted* if its forms agree for every change. Once reads have switched, any record with no old fields counts as converted, even one that lacks an added field.
 
 **Reading and writing**
 - Whatever a phase writes, that phase and its neighbors can read. A reader of the same form gets the same record, and a reader of the other gets the same data:
   - A renamed field has the same value.
   - For a split or a merge, the whole text is the parts that are present, even empty ones, joined by the separator. A text is cut at its first separators.
   - An added field starts at its initial value, and a dropped one gets its filler in a new record.
-- A write is refused only for a field of the wrong form or, from `add_new` to `stop_old_writes`, for splitting or joining something that isn't text, or for leaving out an added field that has an initial value. In those two phases, it's never refused for a change whose fields it leaves as they're stored.
-- After a save, that phase and its neighbors can load the record and save it again. The one exception is a save in `add_new` or `stop_old_writes` that found bad values stored and left them, which stop a neighbor that writes both forms. A neighbor that could save the record before still can.
-- If a record doesn't count as unconvertible in `add_new`, no save in `add_new` or `write_both` makes it so, and neither creates one that does.
+- A write is refused only for a field of the wrong form or, from `add_new` to `stop_old_writes`, for a bad value. That's something to split or join that isn't text, or a missing added field that has an initial value.
+- `add_new` and `stop_old_writes` never refuse a bad value if the save leaves all of that change's fields as they're stored.
+- After a save, that phase and its neighbors can load the record and save it again. The one exception is a bad value that was stored already, and that `add_new` or `stop_old_writes` left alone. It still stops a neighbor that writes both forms. A neighbor that could save the record before still can.
+- No save in `add_new` or `write_both` makes a record unconvertible, as `add_new` counts it, or creates one that is.
 - A save stores no new field before `write_both`, and no old field from `stop_old_writes` on. In the phases between, it leaves the record converted.
-- While both forms are written, saving a converted record without touching a change's fields leaves both of its forms as they were.
+- While both forms are written, a save that doesn't touch a change's fields leaves both of its forms as they were, if they agreed.
 - Fields that the plan doesn't mention pass through `read`, `write` and `migrate` unchanged.
 - `read`, `write`, `migrate` and `state_of` never panic, unless memory runs out.
 
 **Migrating**
-- `migrate` never changes what its phase reads, and no phase's `read` refuses a record that it returns. Once that's been stripped, code that reads the old form sees none of its old fields.
+- `migrate` never changes what its phase reads, and no phase's `read` refuses a record that it returns. But code that reads the old form finds no old fields in one that `remove_old` has stripped.
 - Backfill leaves a record converted, and never overwrites a new form that was right, or that had no old form. It refuses a record only if it would have to erase such a form (`:only_in_new_form`), or if a change can't convert it (`:unconvertible`).
-- Code with no adapters may change a record's old form after a rollback, and leave its new one. Once the gate has let double writing start again, backfill leaves that record with the new form of what it now holds, or refuses it.
+- After a rollback, code with no adapters may change a record's old values, and leave new ones that were converted from the earlier values. Once the gate has let double writing start again, backfill brings those up to date, or refuses the record. This doesn't cover values that new code stored. Backfill keeps those wherever the two forms still agree, so an added field keeps its value.
 - In `remove_old`, `migrate` strips the old fields from a record that's converted, and from no other.
 
 **The gate, going forward**
-- It advances only when at least one copy is listed, and all of them are in the current phase. A store that's ready is then never held up.
-- It names the next phase, except that with `skip_ahead` it makes the two skips in the table above, just when the counts show what that says. The option never changes whether it waits, or the reason.
+- It advances only when at least one copy is listed, and all of them are in the current phase. Then it always advances if the counts show what the table of phases asks for, except from `finished`.
+- It names the next phase, except that with `skip_ahead` it skips exactly when the table under "Skipping ahead" says. The option never changes whether it waits, or the reason.
 - With counts from `plan.count`, a skipped phase's `migrate` would have neither changed nor refused any record.
-- It names only a neighbor. No save by a copy that's being replaced leaves a record that the named phase can't read or, if that's `finished`, one with old fields.
+- It names only a neighbor, which can read whatever the copies that it replaces go on saving. If it names `finished`, those saves store no old fields.
 - It lets double writing start only if the counts are for this phase, add up to the total, and show nothing unconvertible. With counts from `plan.count`, every record can then be loaded and saved again.
 - It lets reads switch only if such counts also show nothing unconverted. With counts from `plan.count`, every record is then converted, and at `finished` none has old fields.
-- `tally` adds one to the count that `state_of` names. A record is unconvertible if any one of its changes is unconverted and can't convert it, or if double writing hasn't started and it has a new form that only your `backward` conversion matches with the old.
+- `tally` adds one to the count that `state_of` names.
+- A record that isn't converted is unconvertible if any change whose forms disagree can't convert it. Before `write_both`, so is one whose forms agree only by your own `backward` conversion, since its new form may be stale.
 
 **Going back**
 - Say that a record is restored, the gate lets double writing stop, and the record is cleared and backfilled again. New code then gets the same values, in every field that you didn't accept. If you accepted none, neither clearing nor backfill refuses it.
 - Old code may save a converted record on the way. If it leaves a change's fields alone, backfill gives that change the same new values, or refuses the record. The one exception is a loss that you accepted, in a save from `add_new` down.
-- With counts from `plan.count_rollback`, reads go back only when every record is converted, and `roll_back` would neither change nor refuse any.
+- With counts from `plan.count_rollback`, reads go back only when every record's forms agree, and `roll_back` would neither change nor refuse any.
 - `roll_back` never changes what its phase reads, and a second run finds nothing to do. It does nothing outside `switch_reads` and `add_new`.
 - In `switch_reads` it refuses just the records that couldn't be loaded and saved there, and gives the rest the old values that a save would, or else the filler. In `add_new` it refuses just those with fields at stake, and clears the rest.
-- The fields at stake are those that the rule above gives. From `switch_reads` on, they're the ones that `write_both` will find once the record is restored.
+- The fields at stake are the new fields of each change that would lose data, as "Going back" defines that, unless you accepted them all. From `switch_reads` on, they're the ones that `write_both` will find once the record is restored.
 - `tally_rollback` adds one to each count that the record falls under, and to no other.
-- The gate goes back one phase, just when a copy is listed, each is in this phase or the one before, and any counts that the table asks for are of this phase, saw every record and show what it says.
+- The gate goes back one phase, exactly when a copy is listed, each is in this phase or the one before, and the counts show what the table under "Going back" asks for. Where it asks for any, they must be of this phase and of every record.
 - `rollback_steps` lists each phase from the given one down to `original`.
 - `roll_back` and `fields_at_stake` never panic, unless memory runs out.
 
 **The point of no return**
-- It isn't too late. A record that's saved before it reads back the same after going back to the old form and backfilling again. Before it, `migrate` leaves the old form alone, and adds nothing that can't be worked out from that.
+- It isn't too late. If a phase before the mark saves a record, that phase reads the same record after going back to the old form and backfilling again. Before the mark, `migrate` leaves the old form alone, and adds nothing that can't be worked out from that.
 - It isn't too early. If it's `switch_reads`, there are two records which that phase accepts and old code can't tell apart. If it's `stop_old_writes`, every save there erases the old form.
 - `steps` lists the phases in order, and marks that one alone.
 
@@ -237,13 +241,18 @@ These hold, for calls that return, for any record and any plan of the five built
 ### Where the proofs stop
 - Each is about one record, or one count of the store. They can't see whether you replace records atomically, list every copy, or count again after a rollback.
 - They cover code that uses the adapters, which only `original` may do without.
-- For `convert` and `custom`, they take your conversions as given. The same data then means what "converted" does in NOTES.md, and a write is also refused if your conversions can't give it both forms. Such a plan may panic, and its mark may be too early. A save that erases the other form may also stop a neighbor that could save the record before. That happens to `switch_reads` after a save in `stop_old_writes`, if `backward` can't take back a value that `forward` gave. That record then counts as one that can't be restored.
+- The rules about going back don't say that old code gets its earlier values again. Once new code has edited a merged text, old code may find it in other parts, even before the mark. Old values that were erased are only worked out again from the new ones.
+- For `convert` and `custom`, they take your conversions as given:
+  - "The same data" means only that the two forms agree.
+  - A write is also refused if your conversions can't give it both forms.
+  - A call may panic, and the mark may be too early.
+  - A save that erases the other form may stop a neighbor that could save the record before. If `backward` can't take back a value that `forward` gave, then after a save in `stop_old_writes`, `switch_reads` can neither save nor restore that record.
 
 ### Only tested
 - That `convert` and `custom` pass the right values to the right conversion, and aren't reversible by default.
 - Whole rollouts, with two phases running at once, skips, rollbacks and original code that has no adapters, against a hand-written model.
 - Whole rollbacks through the gate and forward again, with two phases saving all along, against a hand-written model. The proofs take one job or one save at a time.
-- That `count_rollback` gives the sum of its records' tallies. The proofs only say when the counts that the gate looks at are zero.
+- The exact numbers from `count` and `count_rollback`. The proofs say that every record is counted, and when the counts that the gates look at are zero.
 - Two neighbors that take turns editing a record, with good and bad values, against a hand-written list of what fits.
 - That the examples above and the demo work in a program that has added the package.
 - Which error a refused plan gets, which fields a refusal names, which error a refused restore gets, the order of the fields at stake, which reason a gate gives, and all wording.
