@@ -1,11 +1,7 @@
 # Notes
 
 ## Open questions about the spec
-**Is it enough to skip ahead only from `write_both` and `stop_old_writes`?** The ticket "Skip ahead when the records are ready" also asks for skips from three other phases. They would break the rules below, so there the gate names the next phase. Copies in the phase that's being left go on saving until the deployment is complete, which no count can show.
-- From `original` or `add_new` to `switch_reads` breaks rules 1 and 2. With mail renamed to email, such a copy stores a mail and no email, and `switch_reads` refuses to read that record.
-- From `switch_reads` to `finished` breaks rule 7. With tier added, a copy in `finished` may clear it, and one in `switch_reads` then can't save that record. Where a plan has old fields, `switch_reads` also writes them back while `finished` drops them from the schema.
-
-Some plans could make those skips safely, such as one that only drops fields, from `original`. But the gate isn't given the plan, and an unsafe plan can give the same counts. Should it be given the plan?
+None.
 
 ## Rules that must always hold
 Two phases are neighbors if the gate can have them running side by side: each phase and the next, and the two ends of a skip.
@@ -23,6 +19,7 @@ Two phases are neighbors if the gate can have them running side by side: each ph
 11. Reads never go back while a record needs restoring or can't be restored.
 12. The rollback job never changes what its phase reads.
 13. Without the option to skip ahead, the gate names only the next phase. The option changes only which phase is named, and never whether the gate waits, or why.
+14. The gate isn't given the plan, and makes only two skips: from `write_both` to `switch_reads`, and from `stop_old_writes` to `finished`. With some plans, any other would break rule 1, 2 or 7.
 
 ## Other rules
 - The mark is about going back to code that knows only the old form, without the rollback job and gate. It stays passed once any copy has run that phase.
