@@ -26,6 +26,8 @@ pub fn add_tier() -> Change { Change.add("tier", :text("free")) }
 
 pub fn drop_fax() -> Change { Change.drop("fax", :text("n/a")) }
 
+pub fn mail_plan() -> Plan { plan_of([rename_mail(), add_tier()]) }
+
 pub fn dollars_to_cents(is_reversible: Bool = false) -> Change {
   Change.convert("dollars", "cents", to_cents, to_dollars, is_reversible)
 }
