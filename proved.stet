@@ -109,26 +109,23 @@ pub proof fn reads_switch_only_when_converted(
   }
 }
 
-// After a rollback, code with no adapters may have changed a record's old form, and left the new
-// one that was written for `earlier`. If the gate lets double writing start again, backfill leaves
-// the record with the new form of what it holds now. This returns none if either of them refused.
+// Until double writing starts, the new fields may hold anything, such as a column's default or a
+// leftover from a rollback. If the gate lets it start, backfill accepts every record, and leaves it
+// with just what its old form converts to. This returns none if the gate waited.
 pub fn backfill_leaves_nothing_stale(
   plan: Plan,
   running: [Phase],
   store: [Record],
   skip_ahead: Bool,
   which: Size,
-  earlier: Record,
   at: Size,
 ) -> Record? {
   require which < store.size, at < plan.changes.size
 
   spec change = plan.changes[at]
 
-  require plan.changes[at].counterpart(:old_form, earlier, none)
-    == values_of(store[which], plan.changes[at].new_fields)
-
-  claim if result is some(after) {
+  claim succeeds
+  claim if succeeds and result is some(after) {
     values_of(after, change.new_fields) == change.counterpart(:old_form, store[which], none)
   }
 
@@ -138,25 +135,13 @@ pub fn backfill_leaves_nothing_stale(
 
   // This call shows the prover what the count found out about this record.
   _ = plan.state_of(:add_new, stored)
-  migrated = plan.migrate(:backfill, stored) catch _ { return none }
-  backfilled = migrated else copy stored
+  backfilled = plan.migrate(:backfill, stored) else copy stored
   prove every name in change.old_fields {
     plan.has_field(:old_form, name) and not plan.has_field(:new_form, name)
   }
 
   proof same_values(backfilled, stored, change.old_fields)
-  proof if change.is_built_in() and change.is_converted(stored) {
-    a_built_in_leftover_that_agrees_is_right(change, earlier, stored)
-  }
-
   backfilled
-}
-
-proof fn a_built_in_leftover_that_agrees_is_right(change: Change, earlier: Record, stored: Record) {
-  require change.is_built_in(), change.is_converted(stored)
-  require change.counterpart(:old_form, earlier, none) == values_of(stored, change.new_fields)
-
-  claim change.counterpart(:old_form, stored, none) == values_of(stored, change.new_fields)
 }
 
 // If the gate lets the plan finish on a count of the store, the old fields can be dropped.
