@@ -20,13 +20,14 @@ Two phases are neighbors if the gate can have them running side by side: each ph
 12. The rollback job never changes what its phase reads.
 13. Without the option to skip ahead, the gate names only the next phase. The option changes only which phase is named, and never whether the gate waits, or why.
 14. The gate isn't given the plan, and makes only two skips: from `write_both` to `switch_reads`, and from `stop_old_writes` to `finished`. With some plans, any other would break rule 1, 2 or 7.
+15. Once the gate lets double writing start, every record that was counted can be loaded and saved there. Backfill gives each just what its old form converts to, whatever its new fields held.
 
 ## Other rules
 - The mark is about going back to code that knows only the old form, without the rollback job and gate. It stays passed once any copy has run that phase.
 - Counts are of the records in each state, with the store's total and the phase that they were taken in. The gate can't tell counts from before a rollback, so counting again is the caller's duty.
 - Every plan has all eight phases, even where one has nothing to do, as backfill in a plan that only drops fields.
 - A new field needs a name that the record doesn't have, and a field can be in only one change. Changing a type in place, swapping names or chaining changes takes two plans.
-- Records carry no version mark. One is converted if its old form converts to its new form. If the change isn't reversible, it's also converted if its new form has a value and converts back to the old. With a caller's own conversion a stale value can do that too, so before `write_both` such a record counts as unconvertible.
+- Records carry no version mark. One is converted if its old form converts to its new form. If the change isn't reversible, it's also converted if its new form has a value and converts back to the old.
 - Once reads have switched, a record with no old fields counts as converted, and `read` refuses one whose old fields disagree with its new ones. Reading the old form never fails.
 - An added field that has an initial value can't be left out of a new record, or cleared, until `remove_old`.
 - Split and merge convert only text. A missing field splits into missing fields.

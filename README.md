@@ -177,9 +177,9 @@ fn main() {
 - List every live copy and job in `running`. An empty list gets `:wait(:no_copy_listed)`, since a failed lookup gives one too. If you've stopped the service, list the phase that it will start in.
 - Count only after every copy has reached the phase, and count again after a rollback. To go back, count only once no copy or job is left in a later phase.
 - Go back one phase at a time. Once any copy has run the point of no return, do it only through `check_rollback`.
-- When you put the old fields back in the schema, give them no default. It would disagree with the new form, and `read` would refuse the record.
+- Give the new fields no default in the schema, since it would pass for a value that new code stored. Give the old ones none when you put them back, since it would disagree with the new form, and `read` would refuse the record.
 - If a record can't be restored, `roll_back(:switch_reads, stored)` says why. For `:unconvertible`, correct those values and save it. For `:unconverted`, see the last item here.
-- If a record counts as `:unconvertible` in `add_new`, correct its values and save it in that phase. After a rollback, saving it may be enough, since that discards a stale new form which backfill couldn't tell from a right one.
+- If a record counts as `:unconvertible` in `original` or `add_new`, ask `fields_at_stake`. If that lists nothing, correct the record's values and save it in that phase. Any fields that it lists hold values that the old form doesn't give, such as a column's default or a rollback's leftovers. Remove the default from the schema, and copy out any value that you want. Then `read` and `write` the record in `add_new`, which discards all its new fields, and count again.
 - If `migrate` fails with `:unconvertible`, correct that record's values. If it fails with `:only_in_new_form`, the record has new values and no old ones. Where those are left over from a rollback, `read` and `write` it in `backfill` to discard them.
 - If a record turns up unconverted after reads have switched, as when an unlisted job wrote it, that phase's `migrate` won't convert it. Call `migrate(:backfill, stored)` on that record alone, which takes its old form to be right.
 
@@ -205,7 +205,7 @@ A phase's *neighbors* are the ones before and after it, and the other end of a s
 **Migrating**
 - `migrate` never changes what its phase reads, and no phase's `read` refuses a record that it returns. But code that reads the old form finds no old fields in one that `remove_old` has stripped.
 - Backfill leaves a record converted, and never overwrites a new form that was right, or that had no old form. It refuses a record only if it would have to erase such a form (`:only_in_new_form`), or if a change can't convert it (`:unconvertible`).
-- After a rollback, code with no adapters may change a record's old values, and leave new ones that were converted from the earlier values. Once the gate has let double writing start again, backfill brings those up to date, or refuses the record. This doesn't cover values that new code stored. Backfill keeps those wherever the two forms still agree, so an added field keeps its value.
+- Until double writing starts, the new fields may hold anything, such as a default or a leftover. If the gate lets it start on counts from `plan.count`, backfill accepts each record as it was counted, and leaves it with just what its old form converts to. So an added field has its initial value.
 - In `remove_old`, `migrate` strips the old fields from a record that's converted, and from no other.
 
 **The gate, going forward**
@@ -216,7 +216,7 @@ A phase's *neighbors* are the ones before and after it, and the other end of a s
 - It lets double writing start only if the counts are for this phase, add up to the total, and show nothing unconvertible. With counts from `plan.count`, every record can then be loaded and saved again.
 - It lets reads switch only if such counts also show nothing unconverted. With counts from `plan.count`, every record is then converted, and at `finished` none has old fields.
 - `tally` adds one to the count that `state_of` names.
-- A record that isn't converted is unconvertible if any change whose forms disagree can't convert it. Before `write_both`, so is one whose forms agree only by your own `backward` conversion, since its new form may be stale.
+- A record that isn't converted is unconvertible if any change whose forms disagree can't convert it. In `original` and `add_new`, so is any record that has fields at stake, with no loss accepted. No other record is.
 
 **Going back**
 - Say that a record is restored, the gate lets double writing stop, and the record is cleared and backfilled again. New code then gets the same values, in every field that you didn't accept. If you accepted none, neither clearing nor backfill refuses it.

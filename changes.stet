@@ -129,14 +129,6 @@ internal fn Change.is_convertible(self, stored: Record) -> Bool {
   @forward(values_of(stored, @old_fields)) is not none
 }
 
-// Whether a record counts as converted only because a caller's conversion takes its new form back
-// to its old one. A stale new form can do that too, though not with a built-in change.
-internal fn Change.may_be_stale(self, stored: Record) -> Bool {
-  not @is_built_in()
-    and @is_converted(stored)
-    and @forward(values_of(stored, @old_fields)) != values_of(stored, @new_fields)
-}
-
 internal fn Change.has_only_new_form(self, stored: Record) -> Bool {
   claim result
     == ((any name in @new_fields { stored.has(name) })

@@ -11,7 +11,7 @@ pub fn Plan.state_of(self, phase: Phase, stored: Record) -> RecordState {
   // It takes only one change to make a record unconvertible.
   claim (result == :unconvertible) == @needs_correcting(phase, stored)
 
-  if @has_misleading_leftovers(phase, stored) { return :unconvertible }
+  if @has_stray_values(phase, stored) { return :unconvertible }
   has_old_fields = @has_form(:old_form, stored)
 
   // Once reads have switched, a record with no old fields has nothing left to agree with.
@@ -65,28 +65,23 @@ pub fn Plan.count(self, phase: Phase, store: [Record]) -> Counts {
   counts
 }
 
-// Before double writing starts, a new form can only be left over from a rollback. Backfill runs
-// beside new code, and would keep one like this as that code's work, so it has to go first.
-fn Plan.has_misleading_leftovers(self, phase: Phase, stored: Record) -> Bool {
-  // It never holds up a built-in change, or a record that has no new fields.
-  claim if result {
-    any change in @changes {
-      not change.is_built_in() and any name in change.new_fields { stored.has(name) }
-    }
-  }
+// Before double writing starts, a new value can only be a column's default or a rollback's
+// leftover. Backfill runs beside new code, and would take one that's at stake for that code's work,
+// so it has to go first.
+fn Plan.has_stray_values(self, phase: Phase, stored: Record) -> Bool {
+  claim result == (phase is :original | :add_new and @would_lose_data(stored, accepting: []))
 
-  phase.is_before(:write_both) and @changes.any(change => change.may_be_stale(stored))
+  phase.is_before(:write_both) and @changes.any(change => change.would_lose_data(stored))
 }
 
 pub spec fn Plan.is_ready(self, phase: Phase, stored: Record) -> Bool {
-  if @has_misleading_leftovers(phase, stored) { return false }
+  if @has_stray_values(phase, stored) { return false }
   (phase.reads == :new_form and not @has_form(:old_form, stored))
     or every change in @changes { change.is_converted(stored) }
 }
 
 pub spec fn Plan.needs_correcting(self, phase: Phase, stored: Record) -> Bool {
-  @has_misleading_leftovers(phase, stored)
-    or (not @is_ready(phase, stored) and @has_bad_values(stored))
+  @has_stray_values(phase, stored) or (not @is_ready(phase, stored) and @has_bad_values(stored))
 }
 
 // Some change's new form is missing or stale, and can't be worked out from its old one.

@@ -78,9 +78,9 @@ pub fn no_save_makes_a_record_unconvertible(
   if replacing is some(before) {
     if plan.state_of(:add_new, before) == :unconvertible { return true }
 
-    // The count found no stale leftover, so the old form converts without the new one's help.
+    // The count found nothing at stake, so the old form converts without the new one's help.
     prove every change in plan.changes {
-      if change.may_be_stale(before) returns is_stale { not is_stale }
+      if change.would_lose_data(before) returns is_stray { not is_stray }
     }
 
     prove every change in plan.changes {
@@ -95,7 +95,7 @@ pub fn no_save_makes_a_record_unconvertible(
   prove if writer == :add_new { identical(stored, record) }
 
   prove every change in plan.changes {
-    if writer == :add_new and change.may_be_stale(stored) returns is_stale { not is_stale }
+    if writer == :add_new and change.would_lose_data(stored) returns is_stray { not is_stray }
   }
 
   prove every change in plan.changes {
@@ -103,7 +103,7 @@ pub fn no_save_makes_a_record_unconvertible(
   }
 
   prove every change in plan.changes {
-    if writer == :write_both and change.may_be_stale(stored) returns is_stale { not is_stale }
+    if writer == :write_both and change.would_lose_data(stored) returns is_stray { not is_stray }
   }
 
   prove if writer == :write_both {

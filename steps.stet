@@ -44,9 +44,10 @@ pub Plan is Shown {
 fn Plan.instruction(self, phase: Phase) -> Text {
   old_form = in_words("old", @old_fields)
   new_form = in_words("new", @new_fields)
+  correcting = "Correct any records that can't be converted."
   match phase {
     :original => "Read and write the {old_form}."
-    :add_new => "Make room for the {new_form}, and correct any records that can't be converted."
+    :add_new => "Make room for the {new_form}, with no defaults. {correcting}"
     :write_both => "Write both forms, and keep reading the old one."
     :backfill => "Migrate every stored record, until none is unconverted."
     :switch_reads => "Read the new form, and keep writing both."

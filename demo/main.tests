@@ -6,7 +6,7 @@ test "the demo prints its plan, waits for each job, and ends with the new form" 
   expect code == 0
   expect stdout.out.utf8_lossy() == """
     original: Read and write the old form (name, mail).
-    add_new: Make room for the new form (first, last, email), and correct any records that can't be converted.
+    add_new: Make room for the new form (first, last, email), with no defaults. Correct any records that can't be converted.
     write_both: Write both forms, and keep reading the old one.
     backfill: Migrate every stored record, until none is unconverted.
     --- From here on, going back loses data. ---

@@ -35,3 +35,7 @@ test "a new form with no old one holds up double writing, until it's discarded" 
 test "a new form that backfill will replace is only unconverted" {
   expect mail_plan().state_of(:add_new, record("id=5,mail=a@x,email=z@x,tier=free")) == :unconverted
 }
+
+test "the step that makes room for the new form warns against defaults" {
+  expect active_plan().steps()[Int(Phase.add_new)].instruction.contains("with no defaults")
+}

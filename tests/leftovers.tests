@@ -7,7 +7,7 @@ fn may_advance(plan: Plan, phase: Phase, stored: Record) -> Bool {
   phase.check_advance([phase], plan.count(phase, [stored])) is :advance(_)
 }
 
-// Takes one record from add_new to switch_reads, with the repairs that README.md gives, and returns
+// Takes one record from add_new to switch_reads, with the repair that README.md gives, and returns
 // what new code then reads.
 fn roll_forward(plan: Plan, left: Record) -> Record {
   var stored = copy left
@@ -16,11 +16,7 @@ fn roll_forward(plan: Plan, left: Record) -> Record {
     expect may_advance(plan, :add_new, stored)
   }
 
-  migrated = plan.migrate(:backfill, stored) catch :only_in_new_form(_) {
-    plan.write(:backfill, plan.read(:backfill, stored), stored)
-  }
-
-  if migrated is some(converted) { stored = converted }
+  if plan.migrate(:backfill, stored) is some(converted) { stored = converted }
   expect may_advance(plan, :backfill, stored)
   plan.read(:switch_reads, stored)
 }
@@ -58,8 +54,15 @@ test "such a leftover holds up double writing, and no later phase" {
 
 test "a leftover that's right, or that backfill will replace, holds up nothing" {
   plan = plan_of([dollars_to_cents(), split_name(), add_tier()])
-  line = each("dollars=5,cents=500", "dollars=6,cents=500", "name=A B C,first=A B,last=C,tier=team")
+  line = each("dollars=5,cents=500", "dollars=6,cents=500", "name=A B C,first=A,last=B C,tier=free")
   expect may_advance(plan, :add_new, record(line))
+}
+
+test "a leftover that the old form couldn't give holds up double writing, for any change" {
+  plan = plan_of([split_name(), add_tier()])
+  left = record(each("name=A B C,first=A B,last=C", "name=A B C,tier=team"))
+  expect not may_advance(plan, :add_new, left)
+  expect roll_forward(plan, left) == record("first=A,last=B C,tier=free")
 }
 
 // A field holds 1 or 2, and 0 stands for a missing one. A table says what each of those converts

@@ -102,8 +102,8 @@ fn Service.has_leftovers(self, at: Size) -> Bool {
 }
 
 fn Service.migrate(edit self, phase: Phase, at: Size) {
-  if phase == :backfill and @has_leftovers(at) {
-    expect @plan.migrate(phase, @store[at]) fails :only_in_new_form(_)
+  if phase == :add_new and @has_leftovers(at) {
+    expect @plan.state_of(phase, @store[at]) == :unconvertible
 
     // This is the repair that README.md gives.
     @store[at] = @plan.write(phase, @plan.read(phase, @store[at]), @store[at])
