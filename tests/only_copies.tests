@@ -1,0 +1,27 @@
+// A copy that restarts from an old image asks no gate, and may meet a record whose old form is
+// gone.
+import expand_contract { Phase }
+import ./helpers { mail_plan, record }
+
+test "a copy that's too far behind can load a stripped record, and can't save over it" {
+  plan = mail_plan()
+  phase = each(Phase.write_both, Phase.backfill)
+  stored = record("id=1,email=a@x,tier=gold")
+  expect plan.read(phase, stored) == record("id=1")
+
+  saving = record(each("id=1", "id=1,mail=c@x", "id=1,email=c@x"))
+  expect plan.write(phase, saving, stored) fails :only_in_new_form(["email"])
+}
+
+test "a save before write_both still discards the new form, which may be a leftover" {
+  phase = each(Phase.original, Phase.add_new)
+  expect mail_plan().write(phase, record("id=1"), record("id=1,email=a@x,tier=gold"))
+    == record("id=1")
+}
+
+test "an added field, which never has an old form, stops no save" {
+  plan = mail_plan()
+  phase = each(Phase.write_both, Phase.backfill)
+  stored = record("id=2,tier=gold")
+  expect plan.write(phase, plan.read(phase, stored), stored) == stored
+}
