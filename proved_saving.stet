@@ -1,4 +1,4 @@
-// The laws that keep one copy's save from making another copy's saves fail.
+// The laws that keep one copy's save from erasing another copy's work, or making its saves fail.
 part of proved
 
 // After a save, code in the same phase or a neighbor can load the record and save it again, unless
@@ -111,6 +111,48 @@ pub fn no_save_makes_a_record_unconvertible(
   }
 
   state != :unconvertible
+}
+
+// Whatever is being saved, write_both and backfill refuse to replace a record that backfill's job
+// refuses as an only copy, and with the same error. This returns whether the rule held.
+pub fn no_save_replaces_an_only_copy(
+  plan: Plan,
+  writer: Phase,
+  record: Record,
+  before: Record,
+) -> Bool {
+  require writer is :write_both | :backfill
+
+  claim result
+
+  _ = plan.migrate(:backfill, before) catch by_job {
+    if by_job is not :only_in_new_form(_) { return true }
+    _ = plan.write(writer, record, before) catch by_save { return by_save == by_job }
+    return false
+  }
+
+  true
+}
+
+// The harm itself. Where old code found none of a change's old fields, and sets none, its save
+// leaves any new values as they were. That holds whatever state the record is in.
+pub proof fn a_save_keeps_what_old_code_could_not_see(
+  plan: Plan,
+  writer: Phase,
+  record: Record,
+  before: Record,
+  at: Size,
+) {
+  require at < plan.changes.size
+
+  spec change = plan.changes[at]
+
+  require writer is :write_both | :backfill
+  require every name in change.old_fields { not before.has(name) and not record.has(name) }
+
+  claim if plan.write(writer, record, before) returns stored {
+    every name in change.new_fields { not before.has(name) or stored.get(name) == before.get(name) }
+  }
 }
 
 // Loads a record and saves it, and fails if either call is refused.
