@@ -21,6 +21,7 @@ Two phases are neighbors if the gate can have them running side by side: each ph
 13. Without the option to skip ahead, the gate names only the next phase. The option changes only which phase is named, and never whether the gate waits, or why.
 14. The gate isn't given the plan, and makes only two skips: from `write_both` to `switch_reads`, and from `stop_old_writes` to `finished`. With some plans, any other would break rule 1, 2 or 7.
 15. Once the gate lets double writing start, every record that was counted can be loaded and saved there. Backfill gives each just what its old form converts to, whatever its new fields held.
+16. No save in `write_both` or `backfill` replaces a record that backfill refuses as an only copy.
 
 ## Other rules
 - The mark is about going back to code that knows only the old form, without the rollback job and gate. It stays passed once any copy has run that phase.
@@ -36,6 +37,7 @@ Two phases are neighbors if the gate can have them running side by side: each ph
 - If no copy is listed, the forward gate gives that reason before any about counts. In `finished`, it says that the plan is finished.
 - A copy that's ahead holds up the forward gate, as one that's behind does.
 - A refused write names the change's fields in the writer's form, or its other fields if it has none there.
+- A save over an only copy gets that error before any other, even if it has a field of the wrong form.
 - A deployment that skips a phase can't be taken back while it's half done, since the rollback gate waits for a copy that's two phases behind.
 - The forward gate doesn't stop at the point of no return. The plan only marks it.
 - A save in `stop_old_writes` erases the old form even if a caller's `backward` can't take back a value that the save left alone. That record then counts as one that can't be restored.

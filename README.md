@@ -48,6 +48,8 @@ Your code works with records in the form that its phase reads. `plan.point_of_no
 
 **Values have to fit both forms from `add_new` to `stop_old_writes`,** including those two. They store only one form, but run beside a phase that writes both. So `add_new` refuses what `write_both` would refuse in a new record, and `stop_old_writes` what `switch_reads` would, with the same error. They skip a change if the save replaces a record and leaves all of that change's fields as they're stored, or still missing. So a bad value from `original` or `remove_old` doesn't block other edits there.
 
+**A copy that's too far behind,** as after a restart from an old image, may meet a record in which a change that isn't converted has new values and no old ones. `write_both` and `backfill` load it without those values, and refuse to save anything over it, with `:only_in_new_form`. The limit: **saves in `original` and `add_new` still discard the whole new form, with no error,** since there it may be a leftover. So don't let a copy start in those phases once reads have switched.
+
 ## The changes
 
 | `Change.` | What it does | Reversible |
@@ -180,7 +182,8 @@ fn main() {
 - Give the new fields no default in the schema, since it would pass for a value that new code stored. Give the old ones none when you put them back, since it would disagree with the new form, and `read` would refuse the record.
 - If a record can't be restored, `roll_back(:switch_reads, stored)` says why. For `:unconvertible`, correct those values and save it. For `:unconverted`, see the last item here.
 - If a record counts as `:unconvertible` in `original` or `add_new`, ask `fields_at_stake`. If that lists nothing, correct the record's values and save it in that phase. Any fields that it lists hold values that the old form doesn't give, such as a column's default or a rollback's leftovers. Remove the default from the schema, and copy out any value that you want. Then `read` and `write` the record in `add_new`, which discards all its new fields, and count again.
-- If `migrate` fails with `:unconvertible`, correct that record's values. If it fails with `:only_in_new_form`, the record has new values and no old ones. Where those are left over from a rollback, `read` and `write` it in `backfill` to discard them.
+- If `migrate` fails with `:unconvertible`, correct that record's values.
+- If `migrate` or `write` fails with `:only_in_new_form`, the record has new values and no old ones. Once any copy has run `stop_old_writes`, those are likely to be the only copy, so leave them, and move the caller up to the current phase. If you know that they're left over from a rollback, `read` and `write` that record in `add_new`, and pass the result through `migrate(:backfill, …)` before you store it. That discards all its new fields, including added ones.
 - If a record turns up unconverted after reads have switched, as when an unlisted job wrote it, that phase's `migrate` won't convert it. Call `migrate(:backfill, stored)` on that record alone, which takes its old form to be right.
 
 ## What's proved
@@ -193,7 +196,8 @@ A phase's *neighbors* are the ones before and after it, and the other end of a s
   - A renamed field has the same value.
   - For a split or a merge, the whole text is the parts that are present, even empty ones, joined by the separator. A text is cut at its first separators.
   - An added field starts at its initial value, and a dropped one gets its filler in a new record.
-- A write is refused only for a field of the wrong form or, from `add_new` to `stop_old_writes`, for a bad value. That's something to split or join that isn't text, or a missing added field that has an initial value.
+- `write_both` and `backfill` refuse every save over a record that backfill refuses as an only copy, with the same error. If a save there finds none of a change's old fields, and sets none, it keeps that change's new values.
+- Otherwise a write is refused only for a field of the wrong form or, from `add_new` to `stop_old_writes`, for a bad value. That's something to split or join that isn't text, or a missing added field that has an initial value.
 - `add_new` and `stop_old_writes` never refuse a bad value if the save leaves all of that change's fields as they're stored.
 - After a save, that phase and its neighbors can load the record and save it again. The one exception is a bad value that was stored already, and that `add_new` or `stop_old_writes` left alone. It still stops a neighbor that writes both forms. A neighbor that could save the record before still can.
 - No save in `add_new` or `write_both` makes a record unconvertible, as `add_new` counts it, or creates one that is.

@@ -45,9 +45,13 @@ pub fn Plan.read(self, phase: Phase, stored: Record) -> Record fails RecordError
 }
 
 // Returns the whole record to store. `replacing` is what's stored now, or none for a new record.
-// From add_new to stop_old_writes, it refuses to bring in values that don't fit both forms.
+// From add_new to stop_old_writes, it refuses to bring in values that don't fit both forms. In
+// write_both and backfill, it refuses to replace a record that holds the only copy of a new value.
 pub fn Plan.write(self, phase: Phase, record: Record, replacing: read Record?) -> Record
     fails RecordError {
+  spec meets_only_copy =
+    phase is :write_both | :backfill and replacing is some(before) and @has_orphaned_values(before)
+
   claim if succeeds {
     every name: Text {
       if @has_field(phase.reads.other(), name) {
@@ -59,12 +63,17 @@ pub fn Plan.write(self, phase: Phase, record: Record, replacing: read Record?) -
   }
 
   claim fails
-    == (@has_form(phase.reads.other(), record)
+    == (meets_only_copy
+      or @has_form(phase.reads.other(), record)
       or (phase.writes_both
         and any change in @changes { change.counterpart(phase.reads, record, replacing) is none })
       or (phase is :add_new | :stop_old_writes
         and any change in @changes { change.brings_in_bad_values(phase.reads, record, replacing) }))
-  claim if fails and not @has_form(phase.reads.other(), record) {
+  claim if meets_only_copy and replacing is some(before) {
+    fails :only_in_new_form(names) and @only_copy(before) == names
+  }
+
+  claim if fails and not meets_only_copy and not @has_form(phase.reads.other(), record) {
     fails :unconvertible(_) and any change in @changes {
       change.counterpart(phase.reads, record, replacing) returns _
         and change.counterpart(phase.reads, record, replacing) is none
@@ -78,6 +87,12 @@ pub fn Plan.write(self, phase: Phase, record: Record, replacing: read Record?) -
         and change.counterpart(phase.reads, record, replacing)
           == values_of(result, change.fields(phase.reads.other()))
     }
+  }
+
+  // A copy or a job that's too far behind may meet a record whose old form is gone. Converting from
+  // that would blank the new one.
+  if phase is :write_both | :backfill and replacing is some(before) {
+    if @only_copy(before) is some(names) { fail :only_in_new_form(names) }
   }
 
   form = phase.reads
@@ -152,7 +167,7 @@ pub fn Plan.migrate(self, phase: Phase, stored: Record) -> Record? fails RecordE
   // It refuses a record only where it has to, and skips just those that are done.
   claim if phase == :backfill {
     if @has_orphaned_values(stored) {
-      fails :only_in_new_form(_)
+      fails :only_in_new_form(names) and @only_copy(stored) == names
     } else if @has_bad_values(stored) {
       fails :unconvertible(_)
     } else {
@@ -184,7 +199,7 @@ fn Plan.backfill(self, stored: Record) -> Record? fails RecordError {
   }
 
   claim if @has_orphaned_values(stored) {
-    fails :only_in_new_form(_)
+    fails :only_in_new_form(names) and @only_copy(stored) == names
   } else if @has_bad_values(stored) {
     fails :unconvertible(_)
   } else {
@@ -192,14 +207,6 @@ fn Plan.backfill(self, stored: Record) -> Record? fails RecordError {
   }
 
   if @is_converted(stored) { return none }
-
-  // A backfill that runs late may meet a record whose old form is gone. Converting from that would
-  // blank the new one.
-  for change in @changes {
-    if change.has_only_new_form(stored) and not change.is_converted(stored) {
-      fail :only_in_new_form(change.new_fields)
-    }
-  }
 
   record = @in_form(:old_form, stored)
   prove every change in @changes {
@@ -209,6 +216,19 @@ fn Plan.backfill(self, stored: Record) -> Record? fails RecordError {
   }
 
   @write(:backfill, record, replacing: stored)
+}
+
+// The new fields of the first change that isn't converted, and has new values and no old ones.
+internal fn Plan.only_copy(self, stored: Record) -> List<Text>? {
+  claim (result is not none) == @has_orphaned_values(stored)
+
+  for change in @changes {
+    if change.has_only_new_form(stored) and not change.is_converted(stored) {
+      return change.new_fields
+    }
+  }
+
+  none
 }
 
 fn Plan.is_converted(self, stored: Record) -> Bool {

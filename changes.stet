@@ -134,8 +134,8 @@ internal fn Change.has_only_new_form(self, stored: Record) -> Bool {
     == ((any name in @new_fields { stored.has(name) })
       and every name in @old_fields { not stored.has(name) })
 
-  has_any_value(values_of(stored, @new_fields))
-    and not has_any_value(values_of(stored, @old_fields))
+  // Each save of both forms asks this, so it copies no values.
+  not @old_fields.any(name => stored.has(name)) and @new_fields.any(name => stored.has(name))
 }
 
 // Whether clearing the new form would lose something. One that disagrees with the old values beside

@@ -25,3 +25,10 @@ test "an added field, which never has an old form, stops no save" {
   stored = record("id=2,tier=gold")
   expect plan.write(phase, plan.read(phase, stored), stored) == stored
 }
+
+test "leftovers that turn up later are discarded by a save in add_new, and the record backfilled" {
+  plan = mail_plan()
+  stored = record("id=1,email=a@x,tier=gold")
+  discarded = plan.write(:add_new, plan.read(:add_new, stored), stored)
+  expect plan.migrate(:backfill, discarded) == record("id=1,tier=free")
+}
