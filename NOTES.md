@@ -9,7 +9,7 @@ Two phases are neighbors if the gate can have them running side by side: each ph
 1. Code in any phase can read what code in a neighboring phase writes, and gets the values that were written.
 2. Reads never switch while unconverted records remain, and that includes one whose new form went stale during a rollback.
 3. Going back before the marked phase loses no data, even without the rollback job and gate. The mark is on the first phase where that could.
-4. Backfill never erases a new form that's right, or that has no old form beside it. The old form is stripped only from a converted record.
+4. Backfill never erases a new form that's right, or that has no old form beside it. `migrate` strips the old form only from a converted record.
 5. While both forms are written, old code that saves a converted record doesn't wipe out what new code put there, unless it changed one of that change's fields. Earlier phases store no new form.
 6. Fields that the plan doesn't mention are never touched.
 7. No save brings in a value that stops a copy in a neighboring phase from saving that record.
@@ -22,6 +22,7 @@ Two phases are neighbors if the gate can have them running side by side: each ph
 14. The gate isn't given the plan, and makes only two skips: from `write_both` to `switch_reads`, and from `stop_old_writes` to `finished`. With some plans, any other would break rule 1, 2 or 7.
 15. Once the gate lets double writing start, every record that was counted can be loaded and saved there. Backfill gives each just what its old form converts to, whatever its new fields held.
 16. No save in `write_both` or `backfill` replaces a record that backfill refuses as an only copy.
+17. `repair` never changes a new field, or one that the plan doesn't mention, and its phase can read what it returns.
 
 ## Other rules
 - The mark is about going back to code that knows only the old form, without the rollback job and gate. It stays passed once any copy has run that phase.
@@ -37,7 +38,7 @@ Two phases are neighbors if the gate can have them running side by side: each ph
 - If no copy is listed, the forward gate gives that reason before any about counts. In `finished`, it says that the plan is finished.
 - A copy that's ahead holds up the forward gate, as one that's behind does.
 - A refused write names the change's fields in the writer's form, or its other fields if it has none there.
-- A save over an only copy gets that error before any other, even if it has a field of the wrong form.
+- A save over an only copy gets that error before any other, even if it has a field of the wrong form. So does `repair`, even if its save would be refused too. Each names the first such change in the plan.
 - A deployment that skips a phase can't be taken back while it's half done, since the rollback gate waits for a copy that's two phases behind.
 - The forward gate doesn't stop at the point of no return. The plan only marks it.
 - A save in `stop_old_writes` erases the old form even if a caller's `backward` can't take back a value that the save left alone. That record then counts as one that can't be restored.

@@ -74,6 +74,7 @@ A change is reversible if the old form can hold everything that the new form can
 | `plan.read(phase, stored)` | Returns the record as that phase sees it. |
 | `plan.write(phase, record, replacing)` | Returns the whole record to store. `replacing` is what's stored now, or none. |
 | `plan.migrate(phase, stored)` | Returns the record's replacement, or none if it needs none. Run it over the store. |
+| `plan.repair(phase, stored)` | Returns the replacement for a record that the phase can't read, or none if it can. See "Repairing a record". |
 | `plan.count(phase, store)` | Counts a list of records. For a scan, call `plan.tally(edit counts, stored)` on each. |
 | `plan.state_of(phase, stored)` | Says which count a record falls under. |
 | `phase.check_advance(running, counts, skip_ahead)` | Returns `:advance(next)` or `:wait(reason)`. |
@@ -180,11 +181,23 @@ fn main() {
 - Count only after every copy has reached the phase, and count again after a rollback. To go back, count only once no copy or job is left in a later phase.
 - Go back one phase at a time. Once any copy has run the point of no return, do it only through `check_rollback`.
 - Give the new fields no default in the schema, since it would pass for a value that new code stored. Give the old ones none when you put them back, since it would disagree with the new form, and `read` would refuse the record.
-- If a record can't be restored, `roll_back(:switch_reads, stored)` says why. For `:unconvertible`, correct those values and save it. For `:unconverted`, see the last item here.
+- If a record can't be restored, `roll_back(:switch_reads, stored)` says why. For `:unconvertible`, correct those values and save it. For `:unconverted`, repair it.
 - If a record counts as `:unconvertible` in `original` or `add_new`, ask `fields_at_stake`. If that lists nothing, correct the record's values and save it in that phase. Any fields that it lists hold values that the old form doesn't give, such as a column's default or a rollback's leftovers. Remove the default from the schema, and copy out any value that you want. Then `read` and `write` the record in `add_new`, which discards all its new fields, and count again.
 - If `migrate` fails with `:unconvertible`, correct that record's values.
 - If `migrate` or `write` fails with `:only_in_new_form`, the record has new values and no old ones. Once any copy has run `stop_old_writes`, those are likely to be the only copy, so leave them, and move the caller up to the current phase. If you know that they're left over from a rollback, `read` and `write` that record in `add_new`, and pass the result through `migrate(:backfill, …)` before you store it. That discards all its new fields, including added ones.
-- If a record turns up unconverted after reads have switched, as when an unlisted job wrote it, that phase's `migrate` won't convert it. Call `migrate(:backfill, stored)` on that record alone, which takes its old form to be right.
+
+## Repairing a record
+
+A record may turn up unconverted after reads have switched, as when an unlisted job wrote its old fields. `read` refuses it, and that phase's `migrate` won't convert it. Nothing in the record says which form is right, so look at it, and call one of these on that record alone.
+
+| Call | Use it when | It discards | It's refused if a change that isn't converted has |
+|-|-|-|-|
+| `plan.repair(phase, stored)` | The new form is right, as when a job set an old field of a record that had been stripped, or the store failed to clear one. | The old values that disagree, which includes the job's edit. From `stop_old_writes` on, all the old values. | old values and no new ones (`:only_in_old_form`) |
+| `plan.migrate(:backfill, stored)` | The old form is right and whole, as when a job created the record, or edited one that still had both forms. | The new values of each change that disagrees. | new values and no old ones (`:only_in_new_form`) |
+
+Say that street and town are merged with "/", a record has only the address "High St/Ely", and a job sets town "Rye". `repair` keeps the address, and discards "Rye", which you can then save in the new form. `migrate(:backfill, stored)` makes the address "Rye", with no error, and the street is gone.
+
+`repair` gives what its phase would store on saving the record's new form over it, and is refused as that save would be. So it doesn't give a missing added field its initial value, as backfill does. If one repair is refused for an only copy, don't discard that copy: see whether the other repair fits. If both are, fill in the new fields by hand for the old ones that `repair` names, and call it again.
 
 ## What's proved
 These hold, for calls that return, for any record and any plan of the five built-in changes: rename, split, merge, add and drop. They hold for your own conversions too, with the exceptions under "Where the proofs stop". The laws are in proved.stet and its five parts, and the rest are claims on the functions.

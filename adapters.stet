@@ -9,6 +9,7 @@ pub type RecordError =
   | unconverted(List<Text>)
   | only_in_new_form(List<Text>)
   | would_lose_data(List<Text>)
+  | only_in_old_form(List<Text>)
 
 pub RecordError is Shown {
   fn text(self) -> Text {
@@ -18,6 +19,7 @@ pub RecordError is Shown {
       :unconverted(names) => "the old and new forms disagree in {names.join(", ")}"
       :only_in_new_form(names) => "converting would erase the only copy of {names.join(", ")}"
       :would_lose_data(names) => "going back would lose what's in {names.join(", ")}"
+      :only_in_old_form(names) => "repairing would erase the only copy of {names.join(", ")}"
     }
   }
 }
@@ -49,8 +51,9 @@ pub fn Plan.read(self, phase: Phase, stored: Record) -> Record fails RecordError
 // write_both and backfill, it refuses to replace a record that holds the only copy of a new value.
 pub fn Plan.write(self, phase: Phase, record: Record, replacing: read Record?) -> Record
     fails RecordError {
-  spec meets_only_copy =
-    phase is :write_both | :backfill and replacing is some(before) and @has_orphaned_values(before)
+  spec meets_only_copy = phase is :write_both | :backfill
+    and replacing is some(before)
+    and @has_orphaned_values(:new_form, before)
 
   claim if succeeds {
     every name: Text {
@@ -70,7 +73,7 @@ pub fn Plan.write(self, phase: Phase, record: Record, replacing: read Record?) -
       or (phase is :add_new | :stop_old_writes
         and any change in @changes { change.brings_in_bad_values(phase.reads, record, replacing) }))
   claim if meets_only_copy and replacing is some(before) {
-    fails :only_in_new_form(names) and @only_copy(before) == names
+    fails :only_in_new_form(names) and @only_copy(:new_form, before) == names
   }
 
   claim if fails and not meets_only_copy and not @has_form(phase.reads.other(), record) {
@@ -92,7 +95,7 @@ pub fn Plan.write(self, phase: Phase, record: Record, replacing: read Record?) -
   // A copy or a job that's too far behind may meet a record whose old form is gone. Converting from
   // that would blank the new one.
   if phase is :write_both | :backfill and replacing is some(before) {
-    if @only_copy(before) is some(names) { fail :only_in_new_form(names) }
+    if @only_copy(:new_form, before) is some(names) { fail :only_in_new_form(names) }
   }
 
   form = phase.reads
@@ -166,8 +169,8 @@ pub fn Plan.migrate(self, phase: Phase, stored: Record) -> Record? fails RecordE
 
   // It refuses a record only where it has to, and skips just those that are done.
   claim if phase == :backfill {
-    if @has_orphaned_values(stored) {
-      fails :only_in_new_form(names) and @only_copy(stored) == names
+    if @has_orphaned_values(:new_form, stored) {
+      fails :only_in_new_form(names) and @only_copy(:new_form, stored) == names
     } else if @has_bad_values(stored) {
       fails :unconvertible(_)
     } else {
@@ -198,8 +201,8 @@ fn Plan.backfill(self, stored: Record) -> Record? fails RecordError {
     }
   }
 
-  claim if @has_orphaned_values(stored) {
-    fails :only_in_new_form(names) and @only_copy(stored) == names
+  claim if @has_orphaned_values(:new_form, stored) {
+    fails :only_in_new_form(names) and @only_copy(:new_form, stored) == names
   } else if @has_bad_values(stored) {
     fails :unconvertible(_)
   } else {
@@ -218,13 +221,41 @@ fn Plan.backfill(self, stored: Record) -> Record? fails RecordError {
   @write(:backfill, record, replacing: stored)
 }
 
-// The new fields of the first change that isn't converted, and has new values and no old ones.
-internal fn Plan.only_copy(self, stored: Record) -> List<Text>? {
-  claim (result is not none) == @has_orphaned_values(stored)
+// Repairs one record that this phase can't read, by taking its new form to be right. Returns what
+// saving that form would store in its place, or none if the phase can read it already.
+pub fn Plan.repair(self, phase: Phase, stored: Record) -> Record? fails RecordError {
+  spec is_readable = phase.reads == :old_form or @is_ready(phase, stored)
+
+  // It changes only old fields.
+  claim if succeeds and result is some(repaired) {
+    every name: Text {
+      @has_field(:old_form, name) or repaired.get(name) == stored.get(name)
+    }
+  }
+
+  claim if is_readable {
+    succeeds and result is none
+  } else if @has_orphaned_values(:old_form, stored) {
+    fails :only_in_old_form(names) and @only_copy(:old_form, stored) == names
+  } else if succeeds {
+    result is not none
+  }
+
+  if phase.reads == :old_form or not @has_form(:old_form, stored) or @is_converted(stored) {
+    return none
+  }
+
+  if @only_copy(:old_form, stored) is some(names) { fail :only_in_old_form(names) }
+  @write(phase, @in_form(:new_form, stored), replacing: stored)
+}
+
+// That form's fields, for the first change that isn't converted and has values only in that form.
+internal fn Plan.only_copy(self, form: Form, stored: Record) -> List<Text>? {
+  claim (result is not none) == @has_orphaned_values(form, stored)
 
   for change in @changes {
-    if change.has_only_new_form(stored) and not change.is_converted(stored) {
-      return change.new_fields
+    if change.has_only(form, stored) and not change.is_converted(stored) {
+      return change.fields(form)
     }
   }
 
@@ -252,16 +283,16 @@ fn Plan.has_form(self, form: Form, stored: Record) -> Bool {
 pub spec fn Plan.is_backfilled(self, before: Record, after: Record) -> Bool {
   every change in @changes {
     change.is_converted(after)
-      and if change.is_converted(before) or change.has_only_new_form(before) {
+      and if change.is_converted(before) or change.has_only(:new_form, before) {
         values_of(after, change.new_fields) == values_of(before, change.new_fields)
       }
   }
 }
 
-// Some change has new values and no old ones, and converting from those would erase them.
-pub spec fn Plan.has_orphaned_values(self, stored: Record) -> Bool {
+// Some change has values only in that form, and converting from the other would erase them.
+pub spec fn Plan.has_orphaned_values(self, form: Form, stored: Record) -> Bool {
   any change in @changes {
-    change.has_only_new_form(stored) and not change.is_converted(stored)
+    change.has_only(form, stored) and not change.is_converted(stored)
   }
 }
 

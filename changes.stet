@@ -129,20 +129,22 @@ internal fn Change.is_convertible(self, stored: Record) -> Bool {
   @forward(values_of(stored, @old_fields)) is not none
 }
 
-internal fn Change.has_only_new_form(self, stored: Record) -> Bool {
+// Whether a record has values for this change in that form, and none in the other.
+internal fn Change.has_only(self, form: Form, stored: Record) -> Bool {
   claim result
-    == ((any name in @new_fields { stored.has(name) })
-      and every name in @old_fields { not stored.has(name) })
+    == ((any name in @fields(form) { stored.has(name) })
+      and every name in @fields(form.other()) { not stored.has(name) })
 
   // Each save of both forms asks this, so it copies no values.
-  not @old_fields.any(name => stored.has(name)) and @new_fields.any(name => stored.has(name))
+  not @fields(form.other()).any(name => stored.has(name))
+    and @fields(form).any(name => stored.has(name))
 }
 
 // Whether clearing the new form would lose something. One that disagrees with the old values beside
 // it is stale, so it's no loss.
 internal fn Change.would_lose_data(self, stored: Record) -> Bool {
   claim result
-    == (not @is_rebuildable(stored) and (@is_converted(stored) or @has_only_new_form(stored)))
+    == (not @is_rebuildable(stored) and (@is_converted(stored) or @has_only(:new_form, stored)))
 
   old_values = values_of(stored, @old_fields)
   new_values = values_of(stored, @new_fields)

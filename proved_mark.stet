@@ -71,7 +71,7 @@ pub fn a_record_survives_going_back(
 
   prove every change in plan.changes { change.is_reversible and change.is_converted(stored) }
   prove every change in plan.changes {
-    change.is_convertible(kept) and not change.has_only_new_form(kept)
+    change.is_convertible(kept) and not change.has_only(:new_form, kept)
   } by {
     same_values(kept, stored, change.old_fields)
   }

@@ -62,7 +62,7 @@ pub fn a_record_survives_a_rollback(plan: Plan, stored: Record, accepting: [Text
   prove every at in 0..plan.changes.size {
     not accepting.is_empty()
       or (plan.changes[at].is_convertible(cleared)
-        and not plan.changes[at].has_only_new_form(cleared))
+        and not plan.changes[at].has_only(:new_form, cleared))
   } by {
     same_old_values(plan, at, cleared, restored)
     if accepting.is_empty() {

@@ -18,6 +18,7 @@ test "a refused record names its fields" {
     (RecordError.unconverted(["mail", "email"]), "the old and new forms disagree in mail, email"),
     (RecordError.only_in_new_form(["email"]), "converting would erase the only copy of email"),
     (RecordError.would_lose_data(["tier"]), "going back would lose what's in tier"),
+    (RecordError.only_in_old_form(["mail"]), "repairing would erase the only copy of mail"),
   )
 
   expect "{error}" == message
