@@ -84,6 +84,11 @@ pub fn Phase.check_advance(
 
   claim if result is :advance(:finished) { counts is some(given) and given.both_forms == 0 }
 
+  // No answer rests on having seen nothing. Only the two steps that need no counts do without.
+  claim if result is :advance(to) and to is not :add_new | :backfill {
+    counts is some(given) and given.total > 0
+  }
+
   // A store that's ready is never held up.
   claim if counts is some(given) and given.show_all_converted(self) and self != :finished {
     if is_deployed and (self != :remove_old or given.both_forms == 0) { result is :advance(_) }

@@ -40,6 +40,11 @@ pub fn Phase.check_rollback(
       :add_new => counts is some(given) and given.are_whole(self) and given.has_new_fields == 0
     })
 
+  // No answer rests on having seen nothing. Only the three steps that need no counts do without.
+  claim if result is :go_back(_) and self is not :finished | :remove_old | :backfill {
+    counts is some(given) and given.seen > 0
+  }
+
   previous = @previous() else return :wait(:nothing_earlier)
   if running.is_empty() { return :wait(:no_copy_listed) }
   for other in running {
