@@ -23,6 +23,7 @@ Two phases are neighbors if the gate can have them running side by side: each ph
 15. Once the gate lets double writing start, every record that was counted can be loaded and saved there. Backfill gives each just what its old form converts to, whatever its new fields held.
 16. No save in `write_both` or `backfill` replaces a record that backfill refuses as an only copy.
 17. `repair` never changes a new field, or one that the plan doesn't mention, and its phase can read what it returns.
+18. Neither gate takes a step that needs counts, or skips, on counts of no records, unless the caller says that the store is empty. Saying so changes nothing for other counts.
 
 ## Other rules
 - The mark is about going back to code that knows only the old form, without the rollback job and gate. It stays passed once any copy has run that phase.
@@ -42,5 +43,5 @@ Two phases are neighbors if the gate can have them running side by side: each ph
 - A deployment that skips a phase can't be taken back while it's half done, since the rollback gate waits for a copy that's two phases behind.
 - The forward gate doesn't stop at the point of no return. The plan only marks it.
 - A save in `stop_old_writes` erases the old form even if a caller's `backward` can't take back a value that the save left alone. That record then counts as one that can't be restored.
-- The rollback gate gives the first reason that applies: nothing is earlier, no copy is listed, a copy is in another phase, the counts are missing, from another phase or not of every record, and then the records, with those that can't be restored first. A scan that saw more records than the total is refused like one that saw fewer. A step that needs no counts ignores any that it's given.
+- The rollback gate gives the first reason that applies: nothing is earlier, no copy is listed, a copy is in another phase, the counts are missing, from another phase or not of every record, then the records, with those that can't be restored first, and last that there were none. A scan that saw more records than the total is refused like one that saw fewer. A step that needs no counts ignores any that it's given.
 - An accepted name that isn't one of the plan's new fields excuses nothing, and isn't an error.

@@ -77,7 +77,7 @@ A change is reversible if the old form can hold everything that the new form can
 | `plan.repair(phase, stored)` | Returns the replacement for a record that the phase can't read, or none if it can. See "Repairing a record". |
 | `plan.count(phase, store)` | Counts a list of records. For a scan, call `plan.tally(edit counts, stored)` on each. |
 | `plan.state_of(phase, stored)` | Says which count a record falls under. |
-| `phase.check_advance(running, counts, skip_ahead)` | Returns `:advance(next)` or `:wait(reason)`. |
+| `phase.check_advance(running, counts, skip_ahead, is_store_empty)` | Returns `:advance(next)` or `:wait(reason)`. |
 
 Each call on a record takes about a microsecond or two for a handful of fields.
 
@@ -105,7 +105,7 @@ fn main() {
 | `write_both` | every record converted | `switch_reads` | a plan that only drops fields, or a store whose records have all been saved in both forms |
 | `stop_old_writes` | every record converted, and no old fields | `finished` | a plan that only adds fields, or a store whose records have all been saved without the old form |
 
-The counts have to be of this phase, and add up to the total. Otherwise nothing is skipped, and `write_both` still needs none to go on to `backfill`. The option is off by default, and never changes whether the gate waits, or why. The plan still lists all eight phases, with the same mark.
+The counts have to be of this phase, and add up to the total. If that's zero, you also have to pass `is_store_empty: true`. Otherwise nothing is skipped, and `write_both` still needs none to go on to `backfill`. The option is off by default, and never changes whether the gate waits, or why. The plan still lists all eight phases, with the same mark.
 
 **No other phase skips, whatever the counts show,** because its copies go on saving until the deployment is complete. `original` and `add_new` store records that `switch_reads` can't read. `switch_reads` writes the old fields that `finished` drops from the schema, and can't save every record that `finished` may store.
 
@@ -165,7 +165,7 @@ fn main() {
 | `plan.roll_back(phase, stored, accepting)` | Returns the record's replacement, or none if it wouldn't change. Run it over the store. |
 | `plan.fields_at_stake(phase, stored, accepting)` | Lists all the new fields of each change that would lose data, in the plan's order. |
 | `plan.count_rollback(phase, store, accepting)` | Counts a list of records, in any phase. For a scan, call `plan.tally_rollback(edit counts, stored, accepting)` on each. |
-| `phase.check_rollback(running, counts)` | Returns `:go_back(previous)` or `:wait(reason)`. Each copy must be in this phase or the one before, so you can take back a deployment that's half done, unless it skipped a phase. |
+| `phase.check_rollback(running, counts, is_store_empty)` | Returns `:go_back(previous)` or `:wait(reason)`. Each copy must be in this phase or the one before, so you can take back a deployment that's half done, unless it skipped a phase. |
 
 **Restoring** gives what loading and saving the record in `switch_reads` would store, and is refused as they would be. A dropped field that's missing also gets its filler, even if the record never had that field.
 
@@ -178,6 +178,8 @@ fn main() {
 ## What you have to do
 - Load and replace each record in one transaction, or by compare-and-swap, in the service and in the migration job. Store the whole result, and clear the fields that it leaves out.
 - List every live copy and job in `running`. An empty list gets `:wait(:no_copy_listed)`, since a failed lookup gives one too. If you've stopped the service, list the phase that it will start in.
+- Count the whole store. **One page of a store can't be told from all of it,** since `count` and `count_rollback` take the total from the list. If you read it in pages, get the total from the store itself, and use `tally` or `tally_rollback`.
+- If the store really has no records, pass `is_store_empty: true` to the gate. Otherwise a step that needs counts gets `:wait(:no_records_counted)`, after any other reason about them, since a failed query gives an empty list too. So don't work that argument out from the list. It changes nothing for other counts.
 - Count only after every copy has reached the phase, and count again after a rollback. To go back, count only once no copy or job is left in a later phase.
 - Go back one phase at a time. Once any copy has run the point of no return, do it only through `check_rollback`.
 - Give the new fields no default in the schema, since it would pass for a value that new code stored. Give the old ones none when you put them back, since it would disagree with the new form, and `read` would refuse the record.
@@ -226,8 +228,9 @@ A phase's *neighbors* are the ones before and after it, and the other end of a s
 - In `remove_old`, `migrate` strips the old fields from a record that's converted, and from no other.
 
 **The gate, going forward**
-- It advances only when at least one copy is listed, and all of them are in the current phase. Then it always advances if the counts show what the table of phases asks for, except from `finished`.
+- It advances only when at least one copy is listed, and all of them are in the current phase. Then it always advances if the counts show what the table of phases asks for, except from `finished`. Where it asks for any, counts of no records aren't enough without `is_store_empty`.
 - It names the next phase, except that with `skip_ahead` it skips exactly when the table under "Skipping ahead" says. The option never changes whether it waits, or the reason.
+- Without `is_store_empty`, neither gate takes a step that needs counts, or skips, on counts of no records. With it, both give the same answers as before for any other counts.
 - With counts from `plan.count`, a skipped phase's `migrate` would have neither changed nor refused any record.
 - It names only a neighbor, which can read whatever the copies that it replaces go on saving. If it names `finished`, those saves store no old fields.
 - It lets double writing start only if the counts are for this phase, add up to the total, and show nothing unconvertible. With counts from `plan.count`, every record can then be loaded and saved again.
@@ -243,7 +246,7 @@ A phase's *neighbors* are the ones before and after it, and the other end of a s
 - In `switch_reads` it refuses just the records that couldn't be loaded and saved there, and gives the rest the old values that a save would, or else the filler. In `add_new` it refuses just those with fields at stake, and clears the rest.
 - The fields at stake are the new fields of each change that would lose data, as "Going back" defines that, unless you accepted them all. From `switch_reads` on, they're the ones that `write_both` will find once the record is restored.
 - `tally_rollback` adds one to each count that the record falls under, and to no other.
-- The gate goes back one phase, exactly when a copy is listed, each is in this phase or the one before, and the counts show what the table under "Going back" asks for. Where it asks for any, they must be of this phase and of every record.
+- The gate goes back one phase, exactly when a copy is listed, each is in this phase or the one before, and the counts show what the table under "Going back" asks for. Where it asks for any, they must be of this phase and of every record, and there must be some records unless you pass `is_store_empty`.
 - `rollback_steps` lists each phase from the given one down to `original`.
 - `roll_back` and `fields_at_stake` never panic, unless memory runs out.
 

@@ -22,6 +22,7 @@ pub type Reason =
   | unconvertible_records(Int)
   | unconverted_records(Int)
   | old_fields_remain(Int)
+  | no_records_counted
   // Only `check_rollback` gives the rest.
   | nothing_earlier
   | wrong_number_seen(seen: Int, total: Int)
@@ -42,6 +43,7 @@ pub Reason is Shown {
       :unconvertible_records(count) => "{count.with_noun("record", "records")} can't be converted"
       :unconverted_records(count) => "{count.with_noun("record", "records")} left to convert"
       :old_fields_remain(count) => "{count.with_noun("record", "records")} left with old fields"
+      :no_records_counted => "no records were counted, and the store wasn't said to be empty"
       :nothing_earlier => "no phase is earlier than original"
       :wrong_number_seen(seen, total) => "the count saw {seen}, but the total is {total}"
       :unrestorable_records(count) => "{count.with_noun("record", "records")} can't be restored"
@@ -55,15 +57,19 @@ pub Reason is Shown {
 // Says whether to go on from this phase. `running` has the phase of each live copy of the service,
 // including its background jobs, or the phase that a stopped service will start in. Counts are only
 // needed where the answer depends on them. With `skip_ahead`, it passes over backfill or remove_old
-// if the counts show that its job has nothing to do.
+// if the counts show that its job has nothing to do. Counts of no records are only believed with
+// `is_store_empty`.
 pub fn Phase.check_advance(
   self,
   running: [Phase],
   counts: Counts? = none,
   skip_ahead: Bool = false,
+  is_store_empty: Bool = false,
 ) -> Decision {
   spec is_deployed = running.has(self) and every other in running { other == self }
+  spec is_believed = counts is some(given) and (given.total > 0 or is_store_empty)
   spec should_skip = skip_ahead
+    and is_believed
     and counts is some(given)
     and given.show_all_converted(self)
     and (self == :write_both or (self == :stop_old_writes and given.both_forms == 0))
@@ -84,20 +90,23 @@ pub fn Phase.check_advance(
 
   claim if result is :advance(:finished) { counts is some(given) and given.both_forms == 0 }
 
-  // No answer rests on having seen nothing. Only the two steps that need no counts do without.
-  claim if result is :advance(to) and to is not :add_new | :backfill {
-    counts is some(given) and given.total > 0
-  }
+  // No answer rests on having seen nothing, unless the caller says that there's nothing to see.
+  claim if result is :advance(to) and to is not :add_new | :backfill { is_believed }
 
   // A store that's ready is never held up.
   claim if counts is some(given) and given.show_all_converted(self) and self != :finished {
-    if is_deployed and (self != :remove_old or given.both_forms == 0) { result is :advance(_) }
+    if is_deployed and is_believed and (self != :remove_old or given.both_forms == 0) {
+      result is :advance(_)
+    }
   }
 
   // The steps before backfill don't wait for records to be converted, since nothing does that yet.
   claim if is_deployed {
     if self is :original | :write_both
-        or (self == :add_new and counts is some(given) and given.show_all_convertible(self)) {
+        or (self == :add_new
+          and is_believed
+          and counts is some(given)
+          and given.show_all_convertible(self)) {
       result is :advance(_)
     }
   }
@@ -116,11 +125,11 @@ pub fn Phase.check_advance(
   // before they'd fail a user's save.
   if next == :write_both or next.reads == :new_form {
     taken = counts else return :wait(:needs_counts)
-    if taken.objection(self, next) is some(reason) { return :wait(reason) }
+    if taken.objection(self, next, is_store_empty) is some(reason) { return :wait(reason) }
   }
 
   if skip_ahead and @skips_to() is some(further) and counts is some(taken) {
-    if taken.objection(self, further) is none { return :advance(further) }
+    if taken.objection(self, further, is_store_empty) is none { return :advance(further) }
   }
 
   :advance(next)
@@ -135,13 +144,16 @@ table Phase.skips_to(self) -> Phase? {
   else             => none
 }
 
-fn Counts.objection(self, phase: Phase, next: Phase) -> Reason? {
+fn Counts.objection(self, phase: Phase, next: Phase, is_store_empty: Bool) -> Reason? {
   counted = @unconvertible + @unconverted + @both_forms + @new_only
   if @phase != phase { return :counted_in_other_phase(@phase) }
   if counted != @total { return :miscounted(counted, @total) }
   if @unconvertible > 0 { return :unconvertible_records(@unconvertible) }
   if next.reads == :new_form and @unconverted > 0 { return :unconverted_records(@unconverted) }
   if next == :finished and @both_forms > 0 { return :old_fields_remain(@both_forms) }
+
+  // A query that fails gives an empty list too.
+  if @total == 0 and not is_store_empty { return :no_records_counted }
   none
 }
 

@@ -80,9 +80,12 @@ test "the gate waits if no copy is listed, whatever the counts" {
   expect Phase.finished.check_advance([]) == :wait(:already_finished)
 }
 
-test "an empty store may advance" {
-  expect Phase.backfill.check_advance([:backfill], Counts { phase: :backfill, total: 0 })
-    == :advance(:switch_reads)
+test "a store that's said to be empty may advance" {
+  expect Phase.backfill.check_advance(
+    [:backfill],
+    Counts { phase: :backfill, total: 0 },
+    is_store_empty: true,
+  ) == :advance(:switch_reads)
 }
 
 test "the largest counts don't overflow" {

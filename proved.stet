@@ -2,7 +2,7 @@
 part proved_changes, proved_mark, proved_rollback, proved_saving, proved_skipping
 
 import ./changes { Change, Separator }
-import ./phases { Counts, Form, Phase }
+import ./phases { Counts, Form, Phase, RollbackCounts }
 import ./plans { Plan, is_at_stake }
 import ./records {
   Record, Value, Values, has_any_value, has_values, put_values, same_values, values_of,
@@ -74,6 +74,7 @@ pub fn double_writing_starts_only_when_savable(
   running: [Phase],
   store: [Record],
   skip_ahead: Bool,
+  is_store_empty: Bool,
   at: Size,
 ) {
   require at < store.size
@@ -81,7 +82,10 @@ pub fn double_writing_starts_only_when_savable(
   claim succeeds
 
   counts = plan.count(phase, store)
-  if phase.check_advance(running, counts, skip_ahead) != :advance(:write_both) { return }
+  if phase.check_advance(running, counts, skip_ahead, is_store_empty) != :advance(:write_both) {
+    return
+  }
+
   loaded = plan.read(:write_both, store[at])
   prove every change in plan.changes {
     values_of(loaded, change.old_fields) == values_of(store[at], change.old_fields)
@@ -99,9 +103,10 @@ pub proof fn reads_switch_only_when_converted(
   running: [Phase],
   store: [Record],
   skip_ahead: Bool,
+  is_store_empty: Bool,
 ) {
   claim if plan.count(phase, store) returns counts
-      and phase.check_advance(running, counts, skip_ahead) is :advance(next)
+      and phase.check_advance(running, counts, skip_ahead, is_store_empty) is :advance(next)
       and next.reads != phase.reads {
     every stored in store {
       every change in plan.changes { change.is_converted(stored) }
@@ -117,6 +122,7 @@ pub fn backfill_leaves_nothing_stale(
   running: [Phase],
   store: [Record],
   skip_ahead: Bool,
+  is_store_empty: Bool,
   which: Size,
   at: Size,
 ) -> Record? {
@@ -130,7 +136,10 @@ pub fn backfill_leaves_nothing_stale(
   }
 
   counts = plan.count(:add_new, store)
-  if Phase.add_new.check_advance(running, counts, skip_ahead) is :wait(_) { return none }
+  if Phase.add_new.check_advance(running, counts, skip_ahead, is_store_empty) is :wait(_) {
+    return none
+  }
+
   stored = store[which]
 
   // This call shows the prover what the count found out about this record.
@@ -151,13 +160,32 @@ pub proof fn finishes_only_when_clean(
   running: [Phase],
   store: [Record],
   skip_ahead: Bool,
+  is_store_empty: Bool,
 ) {
   claim if plan.count(phase, store) returns counts
-      and phase.check_advance(running, counts, skip_ahead) is :advance(:finished) {
+      and phase.check_advance(running, counts, skip_ahead, is_store_empty) is :advance(:finished) {
     every stored in store {
       every name, _ in stored { not plan.has_field(:old_form, name) }
     }
   }
+}
+
+// Saying that the store is empty changes neither gate's answer, unless the counts are of no
+// records.
+pub proof fn saying_the_store_is_empty_excuses_nothing_else(
+  phase: Phase,
+  running: [Phase],
+  counts: Counts?,
+  skip_ahead: Bool,
+  rollback_counts: RollbackCounts?,
+) {
+  claim (counts is some(given) and given.total == 0 and given.show_all_converted(phase))
+    or phase.check_advance(running, counts, skip_ahead, is_store_empty: true)
+      == phase.check_advance(running, counts, skip_ahead)
+
+  claim (rollback_counts is some(given) and given.total == 0 and given.seen == 0)
+    or phase.check_rollback(running, rollback_counts, is_store_empty: true)
+      == phase.check_rollback(running, rollback_counts)
 }
 
 // The service goes on saving while the store is counted and its schema changes. No save needs a

@@ -14,16 +14,22 @@ pub proof fn the_gate_names_only_a_neighbor(
   running: [Phase],
   counts: Counts?,
   skip_ahead: Bool,
+  is_store_empty: Bool,
 ) {
-  claim if phase.check_advance(running, counts, skip_ahead) is :advance(to) {
+  claim if phase.check_advance(running, counts, skip_ahead, is_store_empty) is :advance(to) {
     every other in running { may_run_together(other, to) }
   }
 }
 
 // The option never changes whether the gate waits, or the reason that it gives.
-pub proof fn skipping_changes_no_wait(phase: Phase, running: [Phase], counts: Counts?) {
-  spec usual = phase.check_advance(running, counts)
-  spec skipping = phase.check_advance(running, counts, skip_ahead: true)
+pub proof fn skipping_changes_no_wait(
+  phase: Phase,
+  running: [Phase],
+  counts: Counts?,
+  is_store_empty: Bool,
+) {
+  spec usual = phase.check_advance(running, counts, skip_ahead: false, is_store_empty)
+  spec skipping = phase.check_advance(running, counts, skip_ahead: true, is_store_empty)
 
   claim if usual is :wait(_) or skipping is :wait(_) { skipping == usual }
 }
@@ -36,10 +42,11 @@ pub proof fn no_late_save_undoes_the_count(
   running: [Phase],
   counts: Counts?,
   skip_ahead: Bool,
+  is_store_empty: Bool,
   record: Record,
   replacing: Record?,
 ) {
-  claim if phase.check_advance(running, counts, skip_ahead) is :advance(to)
+  claim if phase.check_advance(running, counts, skip_ahead, is_store_empty) is :advance(to)
       and plan.write(phase, record, replacing) returns stored {
     (to.reads == :old_form or plan.is_ready(to, stored))
       and (to != :finished or every name, _ in stored { not plan.has_field(:old_form, name) })

@@ -16,11 +16,13 @@ pub type RollbackDecision = go_back(Phase) | wait(Reason)
 
 // Says whether to go back from this phase. `running` is as for `check_advance`, but copies may be
 // in the phase before too, so that a rollout that's half done can be taken back. Counts are only
-// needed where the answer depends on them.
+// needed where the answer depends on them, and those of no records are only believed with
+// `is_store_empty`.
 pub fn Phase.check_rollback(
   self,
   running: [Phase],
   counts: RollbackCounts? = none,
+  is_store_empty: Bool = false,
 ) -> RollbackDecision {
   spec are_copies_near = running.size > 0
     and every other in running { 0 <= Int(self) - Int(other) <= 1 }
@@ -31,18 +33,22 @@ pub fn Phase.check_rollback(
       :original => false
       :finished | :remove_old | :backfill => true
       :stop_old_writes =>
-        counts is some(given) and given.are_whole(self) and given.unrestorable == 0
+        counts is some(given) and given.are_whole(self, is_store_empty) and given.unrestorable == 0
       :switch_reads => counts is some(given)
-        and given.are_whole(self)
+        and given.are_whole(self, is_store_empty)
         and given.unrestorable == 0
         and given.needs_restoring == 0
-      :write_both => counts is some(given) and given.are_whole(self) and given.would_lose_data == 0
-      :add_new => counts is some(given) and given.are_whole(self) and given.has_new_fields == 0
+      :write_both => counts is some(given)
+        and given.are_whole(self, is_store_empty)
+        and given.would_lose_data == 0
+      :add_new => counts is some(given)
+        and given.are_whole(self, is_store_empty)
+        and given.has_new_fields == 0
     })
 
-  // No answer rests on having seen nothing. Only the three steps that need no counts do without.
+  // No answer rests on having seen nothing, unless the caller says that there's nothing to see.
   claim if result is :go_back(_) and self is not :finished | :remove_old | :backfill {
-    counts is some(given) and given.seen > 0
+    counts is some(given) and (given.seen > 0 or is_store_empty)
   }
 
   previous = @previous() else return :wait(:nothing_earlier)
@@ -53,13 +59,13 @@ pub fn Phase.check_rollback(
 
   if self is :stop_old_writes | :switch_reads | :write_both | :add_new {
     taken = counts else return :wait(:needs_counts)
-    if taken.objection(self) is some(reason) { return :wait(reason) }
+    if taken.objection(self, is_store_empty) is some(reason) { return :wait(reason) }
   }
 
   :go_back(previous)
 }
 
-fn RollbackCounts.objection(self, phase: Phase) -> Reason? {
+fn RollbackCounts.objection(self, phase: Phase, is_store_empty: Bool) -> Reason? {
   if @phase != phase { return :counted_in_other_phase(@phase) }
   if @seen != @total { return :wrong_number_seen(@seen, @total) }
 
@@ -75,9 +81,12 @@ fn RollbackCounts.objection(self, phase: Phase) -> Reason? {
   }
 
   if phase == :add_new and @has_new_fields > 0 { return :new_fields_remain(@has_new_fields) }
+
+  // A query that fails gives an empty list too.
+  if @total == 0 and not is_store_empty { return :no_records_counted }
   none
 }
 
-pub spec fn RollbackCounts.are_whole(self, phase: Phase) -> Bool {
-  @phase == phase and @seen == @total
+pub spec fn RollbackCounts.are_whole(self, phase: Phase, is_store_empty: Bool) -> Bool {
+  @phase == phase and @seen == @total and (@total > 0 or is_store_empty)
 }

@@ -35,6 +35,7 @@ test "a reason to wait says what's in the way" {
     (Reason.unconvertible_records(1), "1 record can't be converted"),
     (Reason.unconverted_records(2), "2 records left to convert"),
     (Reason.old_fields_remain(3), "3 records left with old fields"),
+    (Reason.no_records_counted, "no records were counted, and the store wasn't said to be empty"),
     (Reason.nothing_earlier, "no phase is earlier than original"),
     (Reason.wrong_number_seen(2, 3), "the count saw 2, but the total is 3"),
     (Reason.unrestorable_records(1), "1 record can't be restored"),

@@ -110,7 +110,8 @@ fn neighbors() -> List<(Phase, Phase)> {
   var pairs = List<(Phase, Phase)>()
   for phase in Phase.all {
     for skip_ahead in [false, true] {
-      decision = phase.check_advance([phase], Counts { phase, total: 0 }, skip_ahead)
+      decision =
+        phase.check_advance([phase], Counts { phase, total: 0 }, skip_ahead, is_store_empty: true)
       if decision is :advance(later) { pairs.push_unique((phase, later)) }
     }
   }

@@ -103,7 +103,8 @@ test "a scan that stops short doesn't take reads back" {
     == :go_back(:backfill)
 }
 
-test "an empty store may go back" {
+test "a store that's said to be empty may go back" {
   phase = each(Phase.all[1..])
-  expect decide(phase, []) is :go_back(_)
+  counts = user_plan().count_rollback(phase, [])
+  expect phase.check_rollback([phase], counts, is_store_empty: true) is :go_back(_)
 }

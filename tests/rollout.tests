@@ -114,7 +114,9 @@ fn Service.migrate(edit self, phase: Phase, at: Size) {
 
 fn Service.try_to_advance(edit self) {
   counts = @plan.count(@phase, @store)
-  :advance(next) = @phase.check_advance([@leaving, @phase], counts, @skip_ahead) else return
+  decision =
+    @phase.check_advance([@leaving, @phase], counts, @skip_ahead, is_store_empty: @store.is_empty())
+  :advance(next) = decision else return
   @phase = next
   if @furthest.is_before(next) { @furthest = next }
 }

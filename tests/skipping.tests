@@ -69,7 +69,12 @@ test "records that aren't ready get the usual answers" {
 
 test "one answer makes one skip at most" {
   phase = each(Phase.write_both, Phase.backfill)
-  expect decide(Counts { phase, total: 0 }) == :advance(:switch_reads)
+  expect phase.check_advance(
+    [phase],
+    Counts { phase, total: 0 },
+    skip_ahead: true,
+    is_store_empty: true,
+  ) == :advance(:switch_reads)
   expect decide(Counts { phase, total: 3, new_only: 3 }) == :advance(:switch_reads)
 }
 
