@@ -1,5 +1,5 @@
 import expand_contract { Phase }
-import ./helpers { drop_fax, plan_of, rename_mail, split_name, user_plan }
+import ./helpers { add_tier, drop_fax, plan_of, rename_mail, split_name, user_plan }
 
 test "the steps list every phase, and mark one" {
   (change, marked) =
@@ -36,4 +36,17 @@ test "the steps back say when to change the schema, run the job and count" {
     add_new: Run the rollback job, and count, until no record has new fields.
     original: Once every copy is here, drop the new form (first, last, email, tier) from the schema.
     """
+}
+
+test "a plan that only adds has no old form to drop, or to put back" {
+  plan = plan_of([add_tier()])
+  expect plan.steps()[Int(Phase.finished)].instruction == "The schema needs no change."
+  expect plan.rollback_steps(from: :finished)[0].instruction == "The schema needs no change."
+}
+
+test "a plan that only drops has no new form to make room for, or to drop" {
+  plan = plan_of([drop_fax()])
+  expect plan.steps()[Int(Phase.add_new)].instruction
+    == "The schema needs no change. Correct any records that can't be converted."
+  expect plan.rollback_steps(from: :original)[0].instruction == "The schema needs no change."
 }
