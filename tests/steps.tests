@@ -1,4 +1,4 @@
-import expand_contract { Phase }
+import expand_contract { Change, Phase, Plan }
 import ./helpers { add_tier, drop_fax, plan_of, rename_mail, split_name, user_plan }
 
 test "the steps list every phase, and mark one" {
@@ -49,4 +49,31 @@ test "a plan that only drops has no new form to make room for, or to drop" {
   expect plan.steps()[Int(Phase.add_new)].instruction
     == "The schema needs no change. Correct any records that can't be converted."
   expect plan.rollback_steps(from: :original)[0].instruction == "The schema needs no change."
+}
+
+test "a step lists only real fields, and says that the schema stays just where it has none" {
+  dropped = List.filled_by(each(0..=2), at => "old{at}")
+  added = List.filled_by(each(0..=2), at => "new{at}")
+  if dropped.is_empty() and added.is_empty() { return }
+
+  plan =
+    Plan.new(dropped, dropped.map(name => Change.drop(name)) + added.map(name => Change.add(name)))
+  forward = plan.steps().map(step => step.instruction)
+  back = plan.rollback_steps(from: :finished).reversed().map(step => step.instruction)
+  for instruction in forward + back {
+    expect not instruction.contains("no fields")
+    if instruction.cut('(').1 is some(rest) {
+      expect rest.cut(')').0.split_text(", ").all(name => dropped.has(name) or added.has(name))
+    }
+  }
+
+  for (instruction, fields) in [
+    (forward[Int(Phase.add_new)], added),
+    (forward[Int(Phase.finished)], dropped),
+    (back[Int(Phase.finished)], dropped),
+    (back[Int(Phase.original)], added),
+  ] {
+    expect instruction.contains("schema needs no change") == fields.is_empty()
+    expect fields.all(name => instruction.contains(name))
+  }
 }
