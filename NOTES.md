@@ -28,7 +28,7 @@ Two phases are neighbors if the gate can have them running side by side: each ph
 ## Other rules
 - The mark is about going back to code that knows only the old form, without the rollback job and gate. It stays passed once any copy has run that phase.
 - Counts are of the records in each state, with the store's total and the phase that they were taken in. The gate can't tell counts from before a rollback, so counting again is the caller's duty.
-- Every plan has all eight phases, even where one has nothing to do, as backfill in a plan that only drops fields.
+- Every plan has all eight phases, even where one has nothing to do, as backfill in a plan that only drops fields. No step lists an empty form, and one that would change the schema for it says that the schema needs no change.
 - A new field needs a name that the record doesn't have, and a field can be in only one change. Changing a type in place, swapping names or chaining changes takes two plans.
 - Records carry no version mark. One is converted if its old form converts to its new form. If the change isn't reversible, it's also converted if its new form has a value and converts back to the old.
 - Once reads have switched, a record with no old fields counts as converted, and `read` refuses one whose old fields disagree with its new ones. Reading the old form never fails.

@@ -41,19 +41,23 @@ pub Plan is Shown {
   }
 }
 
+const same_schema = "The schema needs no change."
+
 fn Plan.instruction(self, phase: Phase) -> Text {
   old_form = in_words("old", @old_fields)
   new_form = in_words("new", @new_fields)
-  correcting = "Correct any records that can't be converted."
   match phase {
-    :original => "Read and write the {old_form}."
-    :add_new => "Make room for the {new_form}, with no defaults. {correcting}"
+    :original => "Read and write the {old_form else "records as they are today"}."
+    :add_new => {
+      schema = new_form.map(form => "Make room for the {form}, with no defaults.") else same_schema
+      "{schema} Correct any records that can't be converted."
+    }
     :write_both => "Write both forms, and keep reading the old one."
     :backfill => "Migrate every stored record, until none is unconverted."
     :switch_reads => "Read the new form, and keep writing both."
     :stop_old_writes => "Write only the new form."
     :remove_old => "Migrate every stored record, until none has old fields."
-    :finished => "Drop the {old_form} from the schema."
+    :finished => old_form.map(form => "Drop the {form} from the schema.") else same_schema
   }
 }
 
@@ -61,18 +65,20 @@ fn Plan.rollback_instruction(self, phase: Phase) -> Text {
   old_form = in_words("old", @old_fields)
   new_form = in_words("new", @new_fields)
   match phase {
-    :finished => "Put the {old_form} back in the schema, with no values."
+    :finished =>
+      old_form.map(form => "Put the {form} back in the schema, with no values.") else same_schema
     :remove_old => "Stop the migration job."
     :stop_old_writes => "Count the records, and correct any that can't be restored."
     :switch_reads => "Run the rollback job, and count, until every record is restored."
     :backfill => "Read the old form again, and keep writing both."
     :write_both => "Count the records. If any would lose data, accept that or stay here."
     :add_new => "Run the rollback job, and count, until no record has new fields."
-    :original => "Once every copy is here, drop the {new_form} from the schema."
+    :original => new_form.map(form => "Once every copy is here, drop the {form} from the schema.")
+      else same_schema
   }
 }
 
-fn in_words(age: Str, fields: Set<Text>) -> Text {
-  names = if fields.is_empty() { "no fields" } else { fields.keys().join(", ") }
-  "{age} form ({names})"
+// An empty form has no words, so each step that names a form has to say what to do without it.
+fn in_words(age: Str, fields: Set<Text>) -> Text? {
+  if fields.is_empty() { none } else { "{age} form ({fields.keys().join(", ")})" }
 }

@@ -9,8 +9,9 @@ test "the steps list every phase, and mark one" {
   expect steps.filter(step => step.is_point_of_no_return).map(step => step.phase) == [marked]
 }
 
-test "a form with no fields says so" {
-  expect "{plan_of([drop_fax()])}".contains("Make room for the new form (no fields)")
+test "a plan that only adds starts from the records as they are" {
+  expect plan_of([add_tier()]).steps()[0].instruction
+    == "Read and write the records as they are today."
 }
 
 test "the steps back go from any phase down to original" {
