@@ -237,8 +237,10 @@ pub fn Plan.repair(self, phase: Phase, stored: Record) -> Record? fails RecordEr
     succeeds and result is none
   } else if @has_orphaned_values(:old_form, stored) {
     fails :only_in_old_form(names) and @only_copy(:old_form, stored) == names
-  } else if succeeds {
-    result is not none
+  } else if @write(phase, @in_form(:new_form, stored), stored) returns saved {
+    succeeds and result is some(repaired) and identical(repaired, saved)
+  } else {
+    fails
   }
 
   if phase.reads == :old_form or not @has_form(:old_form, stored) or @is_converted(stored) {

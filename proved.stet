@@ -1,5 +1,5 @@
 // The package's rules, as laws about its real calls. This file is only here for its proofs.
-part proved_changes, proved_mark, proved_rollback, proved_saving, proved_skipping
+part proved_changes, proved_mark, proved_repair, proved_rollback, proved_saving, proved_skipping
 
 import ./changes { Change, Separator }
 import ./phases { Counts, Form, Phase, RollbackCounts }
