@@ -86,14 +86,10 @@ pub fn double_writing_starts_only_when_savable(
     return
   }
 
-  loaded = plan.read(:write_both, store[at])
-  prove every change in plan.changes {
-    values_of(loaded, change.old_fields) == values_of(store[at], change.old_fields)
-  } by {
-    same_values(loaded, store[at], change.old_fields)
-  }
-
-  _ = plan.write(:write_both, loaded, replacing: store[at])
+  // An only copy would have been at stake, and so counted as unconvertible.
+  prove not plan.would_lose_data(store[at], accepting: [])
+  prove not plan.has_orphaned_values(:new_form, store[at])
+  save_again(plan, :write_both, store[at])
 }
 
 // If the gate lets reads switch on a count of the store, every record in it is converted.

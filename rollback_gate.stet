@@ -53,8 +53,8 @@ pub fn Phase.check_rollback(
 
   previous = @previous() else return :wait(:nothing_earlier)
   if running.is_empty() { return :wait(:no_copy_listed) }
-  for other in running {
-    if other != self and other != previous { return :wait(:copy_in_other_phase(other)) }
+  if running.first_where(other => other != self and other != previous) is some(stray) {
+    return :wait(:copy_in_other_phase(stray))
   }
 
   if self is :stop_old_writes | :switch_reads | :write_both | :add_new {
