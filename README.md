@@ -186,7 +186,7 @@ fn main() {
 - If a record can't be restored, `roll_back(:switch_reads, stored)` says why. For `:unconvertible`, correct those values and save it. For `:unconverted`, repair it.
 - If a record counts as `:unconvertible` in `original` or `add_new`, ask `fields_at_stake`. If that lists nothing, correct the record's values and save it in that phase. Any fields that it lists hold values that the old form doesn't give, such as a column's default or a rollback's leftovers. Remove the default from the schema, and copy out any value that you want. Then `read` and `write` the record in `add_new`, which discards all its new fields, and count again.
 - If `migrate` fails with `:unconvertible`, correct that record's values.
-- If `migrate` or `write` fails with `:only_in_new_form`, the record has new values and no old ones. Once any copy has run `stop_old_writes`, those are likely to be the only copy, so leave them, and move the caller up to the current phase. If you know that they're left over from a rollback, `read` and `write` that record in `add_new`, and pass the result through `migrate(:backfill, …)` before you store it. That discards all its new fields, including added ones.
+- If `migrate` or `write` fails with `:only_in_new_form`, the record has new values and no old ones. Once any copy has run `stop_old_writes`, those are likely to be the only copy, so leave them, and move the caller up to the current phase, or use `repair` if you were repairing the record. If you know that they're left over from a rollback, `read` and `write` that record in `add_new`, and pass the result through `migrate(:backfill, …)` before you store it. That discards all its new fields, including added ones.
 
 ## Repairing a record
 
@@ -202,7 +202,7 @@ Say that street and town are merged with "/", a record has only the address "Hig
 `repair` gives what its phase would store on saving the record's new form over it, and is refused as that save would be. So it doesn't give a missing added field its initial value, as backfill does. If one repair is refused for an only copy, don't discard that copy: see whether the other repair fits. If both are, fill in the new fields by hand for the old ones that `repair` names, and call it again.
 
 ## What's proved
-These hold, for calls that return, for any record and any plan of the five built-in changes: rename, split, merge, add and drop. They hold for your own conversions too, with the exceptions under "Where the proofs stop". The laws are in proved.stet and its five parts, and the rest are claims on the functions.
+These hold, for calls that return, for any record and any plan of the five built-in changes: rename, split, merge, add and drop. They hold for your own conversions too, with the exceptions under "Where the proofs stop". The laws are in proved.stet and its six parts, and the rest are claims on the functions.
 
 A phase's *neighbors* are the ones before and after it, and the other end of a skip. A change's two forms *agree* if the old converts to the new. If it isn't reversible, they also agree if the new has a value and converts back to the old. A record is *converted* if its forms agree for every change. Once reads have switched, any record with no old fields counts as converted, even one that lacks an added field.
 
@@ -219,7 +219,7 @@ A phase's *neighbors* are the ones before and after it, and the other end of a s
 - A save stores no new field before `write_both`, and no old field from `stop_old_writes` on. In the phases between, it leaves the record converted.
 - While both forms are written, a save that doesn't touch a change's fields leaves both of its forms as they were, if they agreed.
 - Fields that the plan doesn't mention pass through `read`, `write` and `migrate` unchanged.
-- `read`, `write`, `migrate` and `state_of` never panic, unless memory runs out.
+- `read`, `write`, `migrate`, `repair` and `state_of` never panic, unless memory runs out.
 
 **Migrating**
 - `migrate` never changes what its phase reads, and no phase's `read` refuses a record that it returns. But code that reads the old form finds no old fields in one that `remove_old` has stripped.
@@ -227,10 +227,14 @@ A phase's *neighbors* are the ones before and after it, and the other end of a s
 - Until double writing starts, the new fields may hold anything, such as a default or a leftover. If the gate lets it start on counts from `plan.count`, backfill accepts each record as it was counted, and leaves it with just what its old form converts to. So an added field has its initial value.
 - In `remove_old`, `migrate` strips the old fields from a record that's converted, and from no other.
 
+**Repairing**
+- `repair` never changes a new field, or one that the plan doesn't mention, and its phase can read what it returns.
+- It does nothing if its phase can read the record. Otherwise it refuses one in which a change that isn't converted has old values and no new ones (`:only_in_old_form`). For any other, it gives what saving the new form would store, or is refused if that save would be.
+
 **The gate, going forward**
 - It advances only when at least one copy is listed, and all of them are in the current phase. Then it always advances if the counts show what the table of phases asks for, except from `finished`. Where it asks for any, counts of no records aren't enough without `is_store_empty`.
 - It names the next phase, except that with `skip_ahead` it skips exactly when the table under "Skipping ahead" says. The option never changes whether it waits, or the reason.
-- Without `is_store_empty`, neither gate takes a step that needs counts, or skips, on counts of no records. With it, both give the same answers as before for any other counts.
+- Without `is_store_empty`, neither gate takes a step that needs counts, or skips, on counts of no records. Passing it changes neither gate's answer for any other counts.
 - With counts from `plan.count`, a skipped phase's `migrate` would have neither changed nor refused any record.
 - It names only a neighbor, which can read whatever the copies that it replaces go on saving. If it names `finished`, those saves store no old fields.
 - It lets double writing start only if the counts are for this phase, add up to the total, and show nothing unconvertible. With counts from `plan.count`, every record can then be loaded and saved again.
@@ -259,7 +263,7 @@ A phase's *neighbors* are the ones before and after it, and the other end of a s
 - `Plan.new` accepts just those plans that change some field, whose old fields exist and new ones don't, and that name no field twice.
 
 ### Where the proofs stop
-- Each is about one record, or one count of the store. They can't see whether you replace records atomically, list every copy, or count again after a rollback.
+- Each is about one record, or one count of the store. They can't see whether you replace records atomically, list every copy, count the whole store, or count again after a rollback.
 - They cover code that uses the adapters, which only `original` may do without.
 - The rules about going back don't say that old code gets its earlier values again. Once new code has edited a merged text, old code may find it in other parts, even before the mark. Old values that were erased are only worked out again from the new ones.
 - For `convert` and `custom`, they take your conversions as given:
@@ -275,7 +279,7 @@ A phase's *neighbors* are the ones before and after it, and the other end of a s
 - The exact numbers from `count` and `count_rollback`. The proofs say that every record is counted, and when the counts that the gates look at are zero.
 - Two neighbors that take turns editing a record, with good and bad values, against a hand-written list of what fits.
 - That the examples above and the demo work in a program that has added the package.
-- Which error a refused plan gets, which fields a refusal names, which error a refused restore gets, the order of the fields at stake, which reason a gate gives, and all wording.
+- Which error a refused plan gets, which fields a refusal names, which error a restore or a repair gets when its save is refused, the order of the fields at stake, which reason a gate gives, and all wording.
 
 ### Checked at run time
 - A change that you call reversible is held to that on each write in `switch_reads` or `stop_old_writes` that creates a record or changes those fields, which is refused if the old form can't hold it.

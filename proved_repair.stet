@@ -14,3 +14,12 @@ pub fn a_repair_keeps_the_new_form(plan: Plan, phase: Phase, stored: Record) -> 
   answer = plan.repair(phase, stored) catch _ { none }
   plan.read(phase, try answer)
 }
+
+// Only a caller's own conversion can make the repair panic.
+pub fn repairing_never_panics(plan: Plan, phase: Phase, stored: Record) {
+  require plan.changes.all(change => change.is_built_in())
+
+  claim never panics
+
+  _ = plan.repair(phase, stored) catch _ {}
+}
