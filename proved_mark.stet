@@ -133,8 +133,6 @@ pub fn going_back_from_switch_reads_can_lose_data(plan: Plan) -> ProofOnly<Bool>
   // Each change converts the two back to the same values.
   prove every at in 0..plan.changes.size {
     every name in plan.changes[at].old_fields { stored_one.get(name) == stored_twin.get(name) }
-  } by {
-    same_values(stored_one, stored_twin, plan.changes[at].old_fields)
   }
 
   // They're stored with the same old form.

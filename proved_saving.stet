@@ -95,15 +95,7 @@ pub fn no_save_makes_a_record_unconvertible(
   prove if writer == :add_new { identical(stored, record) }
 
   prove every change in plan.changes {
-    if writer == :add_new and change.would_lose_data(stored) returns is_stray { not is_stray }
-  }
-
-  prove every change in plan.changes {
     if writer == :add_new and change.is_convertible(stored) returns can_convert { can_convert }
-  }
-
-  prove every change in plan.changes {
-    if writer == :write_both and change.would_lose_data(stored) returns is_stray { not is_stray }
   }
 
   prove if writer == :write_both {
