@@ -38,6 +38,16 @@ test "the plan finishes when no record has old fields" {
   expect decide(Counts { phase: :finished, total: 9, new_only: 9 }) == :wait(:already_finished)
 }
 
+test "a wrong total comes first, then bad values, unconverted records and old fields" {
+  counts = Counts { phase: :remove_old, total: 6, unconvertible: 1, unconverted: 2, both_forms: 3 }
+  expect decide(Counts { ..counts, total: 7 }) == :wait(:miscounted(6, 7))
+  expect decide(counts) == :wait(:unconvertible_records(1))
+  expect decide(Counts { ..counts, unconvertible: 0, new_only: 1 })
+    == :wait(:unconverted_records(2))
+  expect decide(Counts { ..counts, unconvertible: 0, unconverted: 0, new_only: 3 })
+    == :wait(:old_fields_remain(3))
+}
+
 test "counts that are missing, partial, doubled or from another phase prove nothing" {
   expect Phase.backfill.check_advance([:backfill]) == :wait(:needs_counts)
   counted = each(0, 8, 10)
@@ -69,6 +79,13 @@ test "a copy that lags behind holds up the next phase" {
 test "a copy that's ahead holds up the next phase too" {
   expect Phase.write_both.check_advance([:backfill, :write_both])
     == :wait(:copy_in_other_phase(:backfill))
+}
+
+test "the gate names the first listed copy that's in another phase" {
+  expect Phase.backfill.check_advance([:backfill, :switch_reads, :add_new])
+    == :wait(:copy_in_other_phase(:switch_reads))
+  expect Phase.backfill.check_advance([:backfill, :add_new, :switch_reads])
+    == :wait(:copy_in_other_phase(:add_new))
 }
 
 test "the gate waits if no copy is listed, whatever the counts" {

@@ -1,4 +1,4 @@
-import expand_contract { Change, Phase, Value }
+import expand_contract { Change, Phase, Plan, Record, Value }
 import ./helpers {
   add_tier, dollars_to_cents, drop_fax, merge_address, plan_of, record, rename_mail, split_name,
 }
@@ -137,4 +137,18 @@ test "a changed field is converted again, even if the stored new form converts b
   plan = plan_of([Change.convert("name", "greeting", shout, as_it_is)])
   stored = plan.write(:backfill, record("name=Ada"), none)
   expect plan.write(:backfill, record("name=Ada!"), stored) == record("name=Ada!,greeting=Ada!!")
+}
+
+fn with_bytes(fields: [Str]) -> Record {
+  Map.of(fields, name => (copy name, Value.other([0, 255])))
+}
+
+test "bytes are renamed and passed on as they are, and can't be split" {
+  plan = Plan.new(["photo", "blob", "name"], [Change.rename("photo", "image"), split_name()])
+  both = with_bytes(["photo", "blob", "image"])
+  stripped = with_bytes(["blob", "image"])
+  expect plan.write(:write_both, with_bytes(["photo", "blob"]), none) == both
+  expect plan.migrate(:remove_old, both) == stripped
+  expect plan.roll_back(:switch_reads, stripped) == both
+  expect plan.write(:write_both, with_bytes(["name"]), none) fails :unconvertible(["name"])
 }

@@ -49,6 +49,22 @@ test "a custom change is shown missing fields, and may refuse them" {
   ])
 }
 
+test "a custom change is restored, and then cleared, on the way back" {
+  plan = spans()
+  newer = record("offset=3,length=7")
+  both = record("start=3,end=10,offset=3,length=7")
+  expect plan.fields_at_stake(:remove_old, newer).is_empty()
+  expect plan.roll_back(:switch_reads, newer) == both
+  expect plan.roll_back(:add_new, both) == record("start=3,end=10")
+}
+
+test "a custom change is repaired from its new form" {
+  plan = spans()
+  stale = record("start=3,end=12,offset=3,length=7")
+  expect plan.repair(:switch_reads, stale) == record("start=3,end=10,offset=3,length=7")
+  expect plan.repair(:finished, stale) == record("offset=3,length=7")
+}
+
 fn refuse(_values: Values) -> Values? { none }
 
 test "a refusal names a field, even if the change has none in the writer's form" {

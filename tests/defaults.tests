@@ -1,5 +1,5 @@
 // A store may fill in a new field by itself, as a column with a default does.
-import expand_contract { Change, Phase, Plan, Record }
+import expand_contract { Change, Counts, Phase, Plan, Record }
 import ./helpers { mail_plan, record }
 
 fn active_plan() -> Plan { Plan.new(["id"], [Change.add("is_active", :bool(true))]) }
@@ -21,6 +21,22 @@ test "a default that isn't the initial value holds up double writing" {
 test "from write_both on, the same value may be new code's work" {
   phase = each(Phase.all.filter(phase => not phase.is_before(:write_both)))
   expect active_plan().state_of(phase, user(1, is_active: false)) == :new_only
+}
+
+test "an added field with no initial value has to be empty until write_both, and may be cleared" {
+  plan = Plan.new(["id"], [Change.add("note")])
+  bare = record("id=1")
+  noted = record("id=2,note=hi")
+  expect plan.state_of(:add_new, bare) == :new_only
+  expect plan.fields_at_stake(:add_new, bare).is_empty()
+  expect plan.state_of(:add_new, noted) == :unconvertible
+  expect plan.fields_at_stake(:add_new, noted) == ["note"]
+
+  counts = plan.count(:write_both, [bare, noted])
+  expect counts == Counts { phase: :write_both, total: 2, new_only: 2 }
+  expect Phase.write_both.check_advance([:write_both], counts, skip_ahead: true)
+    == :advance(:switch_reads)
+  expect plan.write(:switch_reads, record("id=2"), noted) == record("id=2")
 }
 
 test "a new form with no old one holds up double writing, until it's discarded" {

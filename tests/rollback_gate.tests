@@ -38,6 +38,13 @@ test "copies may be in this phase or the one before, and in no other" {
   }
 }
 
+test "the gate names the first listed copy that's in neither phase" {
+  expect Phase.switch_reads.check_rollback([:backfill, :finished, :original])
+    == :wait(:copy_in_other_phase(:finished))
+  expect Phase.switch_reads.check_rollback([:backfill, :original, :finished])
+    == :wait(:copy_in_other_phase(:original))
+}
+
 test "the copies come before the counts, and nothing comes before original" {
   phase = each(Phase.all[1..])
   counts: RollbackCounts? = each(none, RollbackCounts { phase, total: 3, seen: 3 })

@@ -9,6 +9,16 @@ test "the steps list every phase, and mark one" {
   expect steps.filter(step => step.is_point_of_no_return).map(step => step.phase) == [marked]
 }
 
+test "a printed plan has a line for each phase, and the mark before its phase" {
+  text = "{plan_of([rename_mail(), drop_fax()])}"
+  lines = text.lines()
+  expect lines.size == 9
+  expect lines[0] == "original: Read and write the old form (mail, fax)."
+  expect lines[4].starts_with("switch_reads: ")
+  expect lines[5] == "--- From here on, going back loses data. ---"
+  expect lines[6].starts_with("stop_old_writes: ")
+}
+
 test "a plan that only adds starts from the records as they are" {
   expect plan_of([add_tier()]).steps()[0].instruction
     == "Read and write the records as they are today."
