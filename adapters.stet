@@ -2,28 +2,6 @@
 // reads, and these convert them to and from what's stored.
 part of plans
 
-// The cases name fields and never hold their values, so they're safe to log.
-pub type RecordError =
-  | unexpected_field(Text)
-  | unconvertible(List<Text>)
-  | unconverted(List<Text>)
-  | only_in_new_form(List<Text>)
-  | would_lose_data(List<Text>)
-  | only_in_old_form(List<Text>)
-
-pub RecordError is Shown {
-  fn text(self) -> Text {
-    match self {
-      :unexpected_field(name) => "code in this phase doesn't use the field {name}"
-      :unconvertible(names) => "{names.join(", ")} can't be written in both forms"
-      :unconverted(names) => "the old and new forms disagree in {names.join(", ")}"
-      :only_in_new_form(names) => "converting would erase the only copy of {names.join(", ")}"
-      :would_lose_data(names) => "going back would lose what's in {names.join(", ")}"
-      :only_in_old_form(names) => "repairing would erase the only copy of {names.join(", ")}"
-    }
-  }
-}
-
 // Returns a stored record as code in this phase should see it. Once reads have switched, it refuses
 // an unconverted record, whose new fields would be missing or stale.
 pub fn Plan.read(self, phase: Phase, stored: Record) -> Record fails RecordError {
@@ -142,160 +120,6 @@ pub fn Plan.write(self, phase: Phase, record: Record, replacing: read Record?) -
   }
 
   stored
-}
-
-// The job to run over the stored records. It converts one during backfill, and strips its old form
-// during remove_old. Returns the record to store in its place, or none if there's nothing to do.
-pub fn Plan.migrate(self, phase: Phase, stored: Record) -> Record? fails RecordError {
-  // It never changes what code in this phase reads.
-  claim if succeeds and result is some(migrated) {
-    every name: Text {
-      @has_field(phase.reads.other(), name) or migrated.get(name) == stored.get(name)
-    }
-  }
-
-  claim if succeeds and phase == :backfill { @is_backfilled(stored, result else stored) }
-  claim if succeeds and phase == :backfill and result is some(migrated) {
-    every change in @changes {
-      change.is_converted(stored) or change.is_rebuildable(migrated)
-    }
-  }
-
-  claim if succeeds and phase == :remove_old {
-    @is_ready(phase, stored) and not @has_form(:old_form, result else stored)
-  }
-
-  claim if phase != :backfill and phase != :remove_old { succeeds and result is none }
-
-  // It refuses a record only where it has to, and skips just those that are done.
-  claim if phase == :backfill {
-    if @has_orphaned_values(:new_form, stored) {
-      fails :only_in_new_form(names) and @only_copy(:new_form, stored) == names
-    } else if @has_bad_values(stored) {
-      fails :unconvertible(_)
-    } else {
-      succeeds and (result is none) == @is_ready(phase, stored)
-    }
-  }
-
-  claim if phase == :remove_old and @is_ready(phase, stored) {
-    succeeds and (result is none) == not @has_form(:old_form, stored)
-  }
-
-  if phase == :backfill { return @backfill(stored) }
-  if phase == :remove_old and @has_form(:old_form, stored) { return @read(phase, stored) }
-  none
-}
-
-fn Plan.backfill(self, stored: Record) -> Record? fails RecordError {
-  claim if succeeds and result is some(migrated) {
-    every name: Text {
-      @has_field(:new_form, name) or migrated.get(name) == stored.get(name)
-    }
-  }
-
-  claim if succeeds { @is_backfilled(stored, result else stored) }
-  claim if succeeds and result is some(migrated) {
-    every change in @changes {
-      change.is_converted(stored) or change.is_rebuildable(migrated)
-    }
-  }
-
-  claim if @has_orphaned_values(:new_form, stored) {
-    fails :only_in_new_form(names) and @only_copy(:new_form, stored) == names
-  } else if @has_bad_values(stored) {
-    fails :unconvertible(_)
-  } else {
-    succeeds and (result is none) == @is_ready(:backfill, stored)
-  }
-
-  if @is_converted(stored) { return none }
-
-  record = @in_form(:old_form, stored)
-  prove every change in @changes {
-    values_of(record, change.old_fields) == values_of(stored, change.old_fields)
-  } by {
-    same_values(record, stored, change.old_fields)
-  }
-
-  @write(:backfill, record, replacing: stored)
-}
-
-// Repairs one record that this phase can't read, by taking its new form to be right. Returns what
-// saving that form would store in its place, or none if the phase can read it already.
-pub fn Plan.repair(self, phase: Phase, stored: Record) -> Record? fails RecordError {
-  spec is_readable = phase.reads == :old_form or @is_ready(phase, stored)
-
-  // It changes only old fields.
-  claim if succeeds and result is some(repaired) {
-    every name: Text {
-      @has_field(:old_form, name) or repaired.get(name) == stored.get(name)
-    }
-  }
-
-  claim if is_readable {
-    succeeds and result is none
-  } else if @has_orphaned_values(:old_form, stored) {
-    fails :only_in_old_form(names) and @only_copy(:old_form, stored) == names
-  } else if @write(phase, @in_form(:new_form, stored), stored) returns saved {
-    succeeds and result is some(repaired) and identical(repaired, saved)
-  } else {
-    fails
-  }
-
-  if phase.reads == :old_form or not @has_form(:old_form, stored) or @is_converted(stored) {
-    return none
-  }
-
-  if @only_copy(:old_form, stored) is some(names) { fail :only_in_old_form(names) }
-  @write(phase, @in_form(:new_form, stored), replacing: stored)
-}
-
-// That form's fields, for the first change that isn't converted and has values only in that form.
-internal fn Plan.only_copy(self, form: Form, stored: Record) -> List<Text>? {
-  claim (result is not none) == @has_orphaned_values(form, stored)
-
-  for change in @changes {
-    if change.has_only(form, stored) and not change.is_converted(stored) {
-      return change.fields(form)
-    }
-  }
-
-  none
-}
-
-fn Plan.is_converted(self, stored: Record) -> Bool {
-  @changes.all(change => change.is_converted(stored))
-}
-
-fn Plan.in_form(self, form: Form, stored: Record) -> Record {
-  stored.filter((name, _) => not @has_field(form.other(), name))
-}
-
-fn Plan.has_form(self, form: Form, stored: Record) -> Bool {
-  claim result == any change in @changes {
-    any name in change.fields(form) { stored.has(name) }
-  }
-
-  stored.any((name, _) => @has_field(form, name))
-}
-
-// Every change is converted afterward, and a new form that was right, or that had no old form to be
-// worked out from, is as it was.
-pub spec fn Plan.is_backfilled(self, before: Record, after: Record) -> Bool {
-  every change in @changes {
-    change.is_converted(after)
-      and if change.is_converted(before) or change.has_only(:new_form, before) {
-        values_of(after, change.new_fields) == values_of(before, change.new_fields)
-      }
-  }
-}
-
-// Some change has values only in that form, and converting from the other would erase them.
-pub spec fn Plan.has_orphaned_values(self, form: Form, stored: Record) -> Bool {
-  any change in @changes {
-    change.has_only(form, stored) and not change.is_converted(stored)
-  }
 }
 
 spec fn holds_both(

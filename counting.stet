@@ -65,30 +65,8 @@ pub fn Plan.count(self, phase: Phase, store: [Record]) -> Counts {
   counts
 }
 
-// Before double writing starts, a new value can only be a column's default or a rollback's
-// leftover. Backfill runs beside new code, and would take one that's at stake for that code's work,
-// so it has to go first.
-fn Plan.has_stray_values(self, phase: Phase, stored: Record) -> Bool {
-  claim result == (phase is :original | :add_new and @would_lose_data(stored, accepting: []))
-
-  phase.is_before(:write_both) and @changes.any(change => change.would_lose_data(stored))
-}
-
-pub spec fn Plan.is_ready(self, phase: Phase, stored: Record) -> Bool {
-  if @has_stray_values(phase, stored) { return false }
-  (phase.reads == :new_form and not @has_form(:old_form, stored))
-    or every change in @changes { change.is_converted(stored) }
-}
-
 pub spec fn Plan.needs_correcting(self, phase: Phase, stored: Record) -> Bool {
   @has_stray_values(phase, stored) or (not @is_ready(phase, stored) and @has_bad_values(stored))
-}
-
-// Some change's new form is missing or stale, and can't be worked out from its old one.
-pub spec fn Plan.has_bad_values(self, stored: Record) -> Bool {
-  any change in @changes {
-    not change.is_converted(stored) and not change.is_convertible(stored)
-  }
 }
 
 spec fn count_of(counts: Counts, state: RecordState) -> Int {

@@ -1,0 +1,60 @@
+// What a stored record holds in each form. The adapters, the jobs and the counts all ask this.
+part of plans
+
+fn Plan.in_form(self, form: Form, stored: Record) -> Record {
+  stored.filter((name, _) => not @has_field(form.other(), name))
+}
+
+fn Plan.has_form(self, form: Form, stored: Record) -> Bool {
+  claim result == any change in @changes {
+    any name in change.fields(form) { stored.has(name) }
+  }
+
+  stored.any((name, _) => @has_field(form, name))
+}
+
+fn Plan.is_converted(self, stored: Record) -> Bool {
+  @changes.all(change => change.is_converted(stored))
+}
+
+pub spec fn Plan.is_ready(self, phase: Phase, stored: Record) -> Bool {
+  if @has_stray_values(phase, stored) { return false }
+  (phase.reads == :new_form and not @has_form(:old_form, stored))
+    or every change in @changes { change.is_converted(stored) }
+}
+
+// Before double writing starts, a new value can only be a column's default or a rollback's
+// leftover. Backfill runs beside new code, and would take one that's at stake for that code's work,
+// so it has to go first.
+fn Plan.has_stray_values(self, phase: Phase, stored: Record) -> Bool {
+  claim result == (phase is :original | :add_new and @would_lose_data(stored, accepting: []))
+
+  phase.is_before(:write_both) and @changes.any(change => change.would_lose_data(stored))
+}
+
+// Some change's new form is missing or stale, and can't be worked out from its old one.
+pub spec fn Plan.has_bad_values(self, stored: Record) -> Bool {
+  any change in @changes {
+    not change.is_converted(stored) and not change.is_convertible(stored)
+  }
+}
+
+// That form's fields, for the first change that isn't converted and has values only in that form.
+internal fn Plan.only_copy(self, form: Form, stored: Record) -> List<Text>? {
+  claim (result is not none) == @has_orphaned_values(form, stored)
+
+  for change in @changes {
+    if change.has_only(form, stored) and not change.is_converted(stored) {
+      return change.fields(form)
+    }
+  }
+
+  none
+}
+
+// Some change has values only in that form, and converting from the other would erase them.
+pub spec fn Plan.has_orphaned_values(self, form: Form, stored: Record) -> Bool {
+  any change in @changes {
+    change.has_only(form, stored) and not change.is_converted(stored)
+  }
+}
