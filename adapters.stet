@@ -5,7 +5,7 @@ part of plans
 // Returns a stored record as code in this phase should see it. Once reads have switched, it refuses
 // an unconverted record, whose new fields would be missing or stale.
 pub fn Plan.read(self, phase: Phase, stored: Record) -> Record fails RecordError {
-  claim succeeds == (phase.reads == :old_form or @is_ready(phase, stored))
+  claim succeeds == @is_readable(phase, stored)
   claim if succeeds {
     every name: Text {
       result.get(name)
@@ -13,12 +13,8 @@ pub fn Plan.read(self, phase: Phase, stored: Record) -> Record fails RecordError
     }
   }
 
-  if phase.reads == :new_form and @has_form(:old_form, stored) {
-    for change in @changes {
-      if not change.is_converted(stored) {
-        fail :unconverted(change.old_fields + change.new_fields)
-      }
-    }
+  if @unreadable_change(phase, stored) is some(change) {
+    fail :unconverted(change.old_fields + change.new_fields)
   }
 
   @in_form(phase.reads, stored)
@@ -70,28 +66,61 @@ pub fn Plan.write(self, phase: Phase, record: Record, replacing: read Record?) -
     }
   }
 
-  // A copy or a job that's too far behind may meet a record whose old form is gone. Converting from
-  // that would blank the new one.
+  // A service or a job that's too far behind may meet a record whose old form is gone.
   if phase is :write_both | :backfill and replacing is some(before) {
-    if @only_copy(:new_form, before) is some(names) { fail :only_in_new_form(names) }
+    @refuse_only_copy(:new_form, before)
   }
 
-  form = phase.reads
+  @refuse_other_form(phase.reads, record)
+  if phase.writes_both { return @in_both_forms(phase.reads, record, replacing) }
+  if phase.must_fit_both { @refuse_bad_values(phase.reads, record, replacing) }
+  copy record
+}
+
+fn Plan.refuse_other_form(self, form: Form, record: Record) fails RecordError {
+  claim fails == @has_form(form.other(), record)
+
   for name, _ in record {
     if @has_field(form.other(), name) { fail :unexpected_field(name) }
   }
+}
 
-  // A neighbor that writes both forms couldn't save this record again if it held such values.
-  if phase.must_fit_both and not phase.writes_both {
-    for change in @changes {
-      if change.brings_in_bad_values(form, record, replacing) {
-        fail :unconvertible(change.naming_fields(form))
-      }
+// Refuses values that a neighbor which writes both forms couldn't save again.
+fn Plan.refuse_bad_values(self, form: Form, record: Record, replacing: read Record?)
+    fails RecordError {
+  for change in @changes {
+    if change.brings_in_bad_values(form, record, replacing) {
+      fail :unconvertible(change.naming_fields(form))
+    }
+  }
+}
+
+// Adds the other form to a record that's being saved in `form`.
+fn Plan.in_both_forms(self, form: Form, record: Record, replacing: read Record?) -> Record
+    fails RecordError {
+  proved require every name, _ in record { not @has_field(form.other(), name) }
+
+  claim if any change in @changes { change.counterpart(form, record, replacing) is none } {
+    fails :unconvertible(_)
+  } else {
+    succeeds
+  }
+
+  claim if succeeds {
+    every name: Text {
+      @has_field(form.other(), name) or result.get(name) == record.get(name)
+    }
+  }
+
+  claim if succeeds {
+    every change in @changes {
+      values_of(result, change.fields(form)) == values_of(record, change.fields(form))
+        and change.counterpart(form, record, replacing)
+          == values_of(result, change.fields(form.other()))
     }
   }
 
   var stored = copy record
-  if not phase.writes_both { return stored }
   for at, change in @changes {
     invariant every name: Text {
       @has_field(form.other(), name) or stored.get(name) == record.get(name)

@@ -39,6 +39,25 @@ pub spec fn Plan.has_bad_values(self, stored: Record) -> Bool {
   }
 }
 
+// The first change that keeps this phase from reading the record.
+fn Plan.unreadable_change(self, phase: Phase, stored: Record) -> read Change? {
+  claim (result is none) == @is_readable(phase, stored)
+
+  if phase.reads == :old_form or not @has_form(:old_form, stored) { return none }
+  @changes.first_where(change => not change.is_converted(stored))
+}
+
+internal spec fn Plan.is_readable(self, phase: Phase, stored: Record) -> Bool {
+  phase.reads == :old_form or @is_ready(phase, stored)
+}
+
+// Call this before working that form out from the other, which would erase an only copy in it.
+fn Plan.refuse_only_copy(self, form: Form, stored: Record) fails RecordError {
+  if @only_copy(form, stored) is some(names) {
+    fail if form == :new_form { :only_in_new_form(names) } else { :only_in_old_form(names) }
+  }
+}
+
 // That form's fields, for the first change that isn't converted and has values only in that form.
 internal fn Plan.only_copy(self, form: Form, stored: Record) -> List<Text>? {
   claim (result is not none) == @has_orphaned_values(form, stored)

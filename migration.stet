@@ -67,6 +67,7 @@ fn Plan.backfill(self, stored: Record) -> Record? fails RecordError {
   }
 
   if @is_converted(stored) { return none }
+  @refuse_only_copy(:new_form, stored)
 
   record = @in_form(:old_form, stored)
   prove every change in @changes {
@@ -75,7 +76,7 @@ fn Plan.backfill(self, stored: Record) -> Record? fails RecordError {
     same_values(record, stored, change.old_fields)
   }
 
-  @write(:backfill, record, replacing: stored)
+  @in_both_forms(:old_form, record, replacing: stored)
 }
 
 // Every change is converted afterward, and a new form that was right, or that had no old form to be

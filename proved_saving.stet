@@ -150,7 +150,7 @@ pub proof fn a_save_keeps_what_old_code_could_not_see(
 // Loads a record and saves it, and fails if either call is refused.
 fn save_again(plan: Plan, phase: Phase, stored: Record) {
   claim succeeds
-    == ((phase.reads == :old_form or plan.is_ready(phase, stored))
+    == (plan.is_readable(phase, stored)
       and not (phase is :write_both | :backfill and plan.has_orphaned_values(:new_form, stored))
       and (not phase.writes_both or every change in plan.changes {
         change.is_converted(stored) or change.counterpart(phase.reads, stored, none) is not none

@@ -48,7 +48,7 @@ pub proof fn no_late_save_undoes_the_count(
 ) {
   claim if phase.check_advance(running, counts, skip_ahead, is_store_empty) is :advance(to)
       and plan.write(phase, record, replacing) returns stored {
-    (to.reads == :old_form or plan.is_ready(to, stored))
+    plan.is_readable(to, stored)
       and (to != :finished or every name, _ in stored { not plan.has_field(:old_form, name) })
   }
 }

@@ -4,8 +4,6 @@ part of plans
 // Repairs one record that this phase can't read, by taking its new form to be right. Returns what
 // saving that form would store in its place, or none if the phase can read it already.
 pub fn Plan.repair(self, phase: Phase, stored: Record) -> Record? fails RecordError {
-  spec is_readable = phase.reads == :old_form or @is_ready(phase, stored)
-
   // It changes only old fields.
   claim if succeeds and result is some(repaired) {
     every name: Text {
@@ -13,7 +11,7 @@ pub fn Plan.repair(self, phase: Phase, stored: Record) -> Record? fails RecordEr
     }
   }
 
-  claim if is_readable {
+  claim if @is_readable(phase, stored) {
     succeeds and result is none
   } else if @has_orphaned_values(:old_form, stored) {
     fails :only_in_old_form(names) and @only_copy(:old_form, stored) == names
@@ -23,10 +21,7 @@ pub fn Plan.repair(self, phase: Phase, stored: Record) -> Record? fails RecordEr
     fails
   }
 
-  if phase.reads == :old_form or not @has_form(:old_form, stored) or @is_converted(stored) {
-    return none
-  }
-
-  if @only_copy(:old_form, stored) is some(names) { fail :only_in_old_form(names) }
+  if @unreadable_change(phase, stored) is none { return none }
+  @refuse_only_copy(:old_form, stored)
   @write(phase, @in_form(:new_form, stored), replacing: stored)
 }
