@@ -27,7 +27,7 @@ pub fn Plan.write(self, phase: Phase, record: Record, replacing: read Record?) -
     fails RecordError {
   spec meets_only_copy = phase is :write_both | :backfill
     and replacing is some(before)
-    and @has_orphaned_values(:new_form, before)
+    and @has_only_copy(:new_form, before)
 
   claim if succeeds {
     every name: Text {

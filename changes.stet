@@ -114,15 +114,27 @@ internal fn Change.filler(self) -> Value? {
 
 // Whether a stored record says the same thing in both forms. Records carry no version mark, so this
 // is how a converted one is told from one whose new form is missing or stale.
-internal fn Change.is_converted(self, stored: Record) -> Bool {
-  claim result == @says_the_same(stored, stored)
+internal fn Change.forms_agree(self, stored: Record) -> Bool {
+  // The other laws are about this function, and proved_changes.stet says what `records_agree` means
+  // for each built-in change. This claim repeats the body so that an edit can't part the two.
+  claim result == @records_agree(stored, stored)
 
-  @says_the_same(stored, stored)
+  @records_agree(stored, stored)
 }
 
 // Whether old code that sees `older` and new code that sees `newer` have the same data.
-internal fn Change.says_the_same(self, older: Record, newer: Record) -> Bool {
-  @agree(values_of(older, @old_fields), values_of(newer, @new_fields))
+internal fn Change.records_agree(self, older: Record, newer: Record) -> Bool {
+  @values_agree(values_of(older, @old_fields), values_of(newer, @new_fields))
+}
+
+// A change that isn't reversible lets the new form hold more, as long as the old form is what it
+// converts back to. A new form with no values doesn't count for that, since it may never have been
+// written.
+fn Change.values_agree(self, old_values: Values, new_values: Values) -> Bool {
+  proved require old_values.size == @old_fields.size, new_values.size == @new_fields.size
+
+  @forward(old_values) == new_values
+    or (not @is_reversible and has_any_value(new_values) and @backward(new_values) == old_values)
 }
 
 internal fn Change.is_convertible(self, stored: Record) -> Bool {
@@ -140,27 +152,23 @@ internal fn Change.has_only(self, form: Form, stored: Record) -> Bool {
     and @fields(form).any(name => stored.has(name))
 }
 
-// Whether clearing the new form would lose something. One that disagrees with the old values beside
-// it is stale, so it's no loss.
-internal fn Change.would_lose_data(self, stored: Record) -> Bool {
+// Whether the new form holds something that the old one couldn't give back, whether or not anyone
+// would miss it. One that disagrees with the old values beside it is only stale.
+internal fn Change.new_form_holds_more(self, stored: Record) -> Bool {
   claim result
-    == (not @is_rebuildable(stored) and (@is_converted(stored) or @has_only(:new_form, stored)))
+    == (not @is_rebuildable(stored) and (@forms_agree(stored) or @has_only(:new_form, stored)))
 
   old_values = values_of(stored, @old_fields)
   new_values = values_of(stored, @new_fields)
   has_any_value(new_values)
     and @forward(old_values) != new_values
-    and (not has_any_value(old_values) or @agree(old_values, new_values))
+    and (not has_any_value(old_values) or @values_agree(old_values, new_values))
 }
 
-// A change that isn't reversible lets the new form hold more, as long as the old form is what it
-// converts back to. A new form with no values doesn't count for that, since it may never have been
-// written.
-fn Change.agree(self, old_values: Values, new_values: Values) -> Bool {
-  proved require old_values.size == @old_fields.size, new_values.size == @new_fields.size
-
-  @forward(old_values) == new_values
-    or (not @is_reversible and has_any_value(new_values) and @backward(new_values) == old_values)
+// Going back would lose something of this change's, and the caller hasn't accepted that. Its new
+// fields are then "at stake".
+internal spec fn Change.would_lose_data(self, stored: Record, accepting: [Text]) -> Bool {
+  @new_form_holds_more(stored) and any name in @new_fields { not accepting.has(name) }
 }
 
 // Returns the other form's values for a record that's being written in `form`, or none if no values
@@ -174,28 +182,28 @@ internal fn Change.counterpart(
 ) -> Values? {
   claim if result is some(others) {
     others.size == @fields(form.other()).size
-      and @agree_from(form, values_of(record, @fields(form)), others)
+      and @can_be_counterpart(form, values_of(record, @fields(form)), others)
   }
 
   claim if replacing is some(before)
-      and @is_converted(before)
+      and @forms_agree(before)
       and values_of(record, @fields(form)) == values_of(before, @fields(form)) {
     result == values_of(before, @fields(form.other()))
   } else if form == :old_form {
     result == @forward(values_of(record, @old_fields))
   } else if @backward(values_of(record, @new_fields)) is some(back)
-      and @agree(back, values_of(record, @new_fields)) {
+      and @values_agree(back, values_of(record, @new_fields)) {
     result == back
   }
 
   values = values_of(record, @fields(form))
   if replacing is some(stored) and values == values_of(stored, @fields(form)) {
-    if @is_converted(stored) { return values_of(stored, @fields(form.other())) }
+    if @forms_agree(stored) { return values_of(stored, @fields(form.other())) }
   }
 
   if form == :old_form { return @forward(values) }
   old_values = try @backward(values)
-  if @agree(old_values, values) { old_values } else { none }
+  if @values_agree(old_values, values) { old_values } else { none }
 }
 
 // Whether a save in `form` has values for this change that couldn't be written in both forms of a
@@ -219,9 +227,15 @@ internal fn Change.brings_in_bad_values(
   @counterpart(form, record, none) is none
 }
 
-internal spec fn Change.agree_from(self, form: Form, values: Values, others: Values) -> Bool {
+// `values_agree`, for `values` in that form and `others` in the other, whichever is the old one.
+internal spec fn Change.can_be_counterpart(
+  self,
+  form: Form,
+  values: Values,
+  others: Values,
+) -> Bool {
   if values.size != @fields(form).size or others.size != @fields(form.other()).size { return false }
-  if form == :old_form { @agree(values, others) } else { @agree(others, values) }
+  if form == :old_form { @values_agree(values, others) } else { @values_agree(others, values) }
 }
 
 // Returns the new form's values for those of the old form, or none if there are none for them.

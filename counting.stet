@@ -5,22 +5,22 @@ part of plans
 pub type RecordState = unconvertible | unconverted | both_forms | new_only
 
 pub fn Plan.state_of(self, phase: Phase, stored: Record) -> RecordState {
-  claim (result is :both_forms | :new_only) == @is_ready(phase, stored)
-  claim if @is_ready(phase, stored) { (result == :both_forms) == @has_form(:old_form, stored) }
+  claim (result is :both_forms | :new_only) == @is_converted(phase, stored)
+  claim if @is_converted(phase, stored) { (result == :both_forms) == @has_form(:old_form, stored) }
 
   // It takes only one change to make a record unconvertible.
   claim (result == :unconvertible) == @needs_correcting(phase, stored)
 
-  if @has_stray_values(phase, stored) { return :unconvertible }
+  if @has_premature_values(phase, stored) { return :unconvertible }
   has_old_fields = @has_form(:old_form, stored)
 
   // Once reads have switched, a record with no old fields has nothing left to agree with.
   if phase.reads == :new_form and not has_old_fields { return :new_only }
-  if @is_converted(stored) {
+  if @forms_agree(stored) {
     return if has_old_fields { :both_forms } else { :new_only }
   }
 
-  if @changes.all(change => change.is_converted(stored) or change.is_convertible(stored)) {
+  if @changes.all(change => change.forms_agree(stored) or change.is_convertible(stored)) {
     :unconverted
   } else {
     :unconvertible
@@ -51,13 +51,13 @@ pub fn Plan.count(self, phase: Phase, store: [Record]) -> Counts {
   claim result.unconvertible + result.unconverted + result.both_forms + result.new_only
     == store.size
   claim (result.unconvertible + result.unconverted == 0)
-    == every stored in store { @is_ready(phase, stored) }
+    == every stored in store { @is_converted(phase, stored) }
 
   claim (result.unconvertible == 0)
     == every stored in store { not @needs_correcting(phase, stored) }
 
   claim (result.new_only == store.size) == every stored in store {
-    @is_ready(phase, stored) and not @has_form(:old_form, stored)
+    @is_converted(phase, stored) and not @has_form(:old_form, stored)
   }
 
   var counts = Counts { phase, total: store.size }
@@ -66,7 +66,8 @@ pub fn Plan.count(self, phase: Phase, store: [Record]) -> Counts {
 }
 
 pub spec fn Plan.needs_correcting(self, phase: Phase, stored: Record) -> Bool {
-  @has_stray_values(phase, stored) or (not @is_ready(phase, stored) and @has_bad_values(stored))
+  @has_premature_values(phase, stored)
+    or (not @is_converted(phase, stored) and @has_bad_values(stored))
 }
 
 spec fn count_of(counts: Counts, state: RecordState) -> Int {

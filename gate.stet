@@ -117,8 +117,8 @@ pub fn Phase.check_advance(
   if running.is_empty() { return :wait(:no_copy_listed) }
 
   // Only neighbors can read each other's records, so no copy may be left two phases behind.
-  if running.first_where(other => other != self) is some(stray) {
-    return :wait(:copy_in_other_phase(stray))
+  if running.first_where(other => other != self) is some(misplaced) {
+    return :wait(:copy_in_other_phase(misplaced))
   }
 
   // Writing both forms refuses a record that can't be converted, so those have to be corrected

@@ -14,28 +14,28 @@ pub fn Plan.migrate(self, phase: Phase, stored: Record) -> Record? fails RecordE
   claim if succeeds and phase == :backfill { @is_backfilled(stored, result else stored) }
   claim if succeeds and phase == :backfill and result is some(migrated) {
     every change in @changes {
-      change.is_converted(stored) or change.is_rebuildable(migrated)
+      change.forms_agree(stored) or change.is_rebuildable(migrated)
     }
   }
 
   claim if succeeds and phase == :remove_old {
-    @is_ready(phase, stored) and not @has_form(:old_form, result else stored)
+    @is_converted(phase, stored) and not @has_form(:old_form, result else stored)
   }
 
   claim if phase != :backfill and phase != :remove_old { succeeds and result is none }
 
   // It refuses a record only where it has to, and skips just those that are done.
   claim if phase == :backfill {
-    if @has_orphaned_values(:new_form, stored) {
+    if @has_only_copy(:new_form, stored) {
       fails :only_in_new_form(names) and @only_copy(:new_form, stored) == names
     } else if @has_bad_values(stored) {
       fails :unconvertible(_)
     } else {
-      succeeds and (result is none) == @is_ready(phase, stored)
+      succeeds and (result is none) == @is_converted(phase, stored)
     }
   }
 
-  claim if phase == :remove_old and @is_ready(phase, stored) {
+  claim if phase == :remove_old and @is_converted(phase, stored) {
     succeeds and (result is none) == not @has_form(:old_form, stored)
   }
 
@@ -54,19 +54,19 @@ fn Plan.backfill(self, stored: Record) -> Record? fails RecordError {
   claim if succeeds { @is_backfilled(stored, result else stored) }
   claim if succeeds and result is some(migrated) {
     every change in @changes {
-      change.is_converted(stored) or change.is_rebuildable(migrated)
+      change.forms_agree(stored) or change.is_rebuildable(migrated)
     }
   }
 
-  claim if @has_orphaned_values(:new_form, stored) {
+  claim if @has_only_copy(:new_form, stored) {
     fails :only_in_new_form(names) and @only_copy(:new_form, stored) == names
   } else if @has_bad_values(stored) {
     fails :unconvertible(_)
   } else {
-    succeeds and (result is none) == @is_ready(:backfill, stored)
+    succeeds and (result is none) == @is_converted(:backfill, stored)
   }
 
-  if @is_converted(stored) { return none }
+  if @forms_agree(stored) { return none }
   @refuse_only_copy(:new_form, stored)
 
   record = @in_form(:old_form, stored)
@@ -79,12 +79,12 @@ fn Plan.backfill(self, stored: Record) -> Record? fails RecordError {
   @in_both_forms(:old_form, record, replacing: stored)
 }
 
-// Every change is converted afterward, and a new form that was right, or that had no old form to be
-// worked out from, is as it was.
+// Every change's forms agree afterward, and a new form that was right, or that had no old form to
+// be worked out from, is as it was.
 pub spec fn Plan.is_backfilled(self, before: Record, after: Record) -> Bool {
   every change in @changes {
-    change.is_converted(after)
-      and if change.is_converted(before) or change.has_only(:new_form, before) {
+    change.forms_agree(after)
+      and if change.forms_agree(before) or change.has_only(:new_form, before) {
         values_of(after, change.new_fields) == values_of(before, change.new_fields)
       }
   }

@@ -1,5 +1,5 @@
 // A plan is a list of changes that fit the record, and that don't get in each other's way.
-part adapters, counting, forms, migration, record_errors, repair, rollback, steps
+part adapters, counting, former_names, forms, migration, record_errors, repair, rollback, steps
 
 import ./changes { Change }
 import ./phases { Counts, Form, Phase, RollbackCounts }

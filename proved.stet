@@ -3,7 +3,7 @@ part proved_changes, proved_mark, proved_repair, proved_rollback, proved_saving,
 
 import ./changes { Change, Separator }
 import ./phases { Counts, Form, Phase, RollbackCounts }
-import ./plans { Plan, is_at_stake }
+import ./plans { Plan }
 import ./records {
   Record, Value, Values, has_any_value, has_values, put_values, same_values, values_of,
 }
@@ -32,7 +32,7 @@ pub fn neighbors_can_read(
 
   stored = plan.write(writer, record, replacing) catch _ { return none }
   prove if writer.writes_both {
-    every change in plan.changes { change.is_converted(stored) }
+    every change in plan.changes { change.forms_agree(stored) }
   }
 
   loaded = plan.read(reader, stored)
@@ -60,9 +60,9 @@ pub fn every_phase_can_read_what_was_migrated(
 
 spec fn sees_agreeing_values(change: Change, form: Form, written: Record, seen: Record) -> Bool {
   if form == :old_form {
-    change.says_the_same(written, seen)
+    change.records_agree(written, seen)
   } else {
-    change.says_the_same(seen, written)
+    change.records_agree(seen, written)
   }
 }
 
@@ -88,7 +88,7 @@ pub fn double_writing_starts_only_when_savable(
 
   // An only copy would have been at stake, and so counted as unconvertible.
   prove not plan.would_lose_data(store[at], accepting: [])
-  prove not plan.has_orphaned_values(:new_form, store[at])
+  prove not plan.has_only_copy(:new_form, store[at])
   save_again(plan, :write_both, store[at])
 }
 
@@ -105,7 +105,7 @@ pub proof fn reads_switch_only_when_converted(
       and phase.check_advance(running, counts, skip_ahead, is_store_empty) is :advance(next)
       and next.reads != phase.reads {
     every stored in store {
-      every change in plan.changes { change.is_converted(stored) }
+      every change in plan.changes { change.forms_agree(stored) }
     }
   }
 }
@@ -192,7 +192,7 @@ pub proof fn saving_suits_the_phase(plan: Plan, phase: Phase, record: Record, re
     match phase {
       :original | :add_new => every name, _ in stored { not plan.has_field(:new_form, name) }
       :write_both | :backfill | :switch_reads => every change in plan.changes {
-        change.is_converted(stored)
+        change.forms_agree(stored)
       }
       :stop_old_writes | :remove_old | :finished => every name, _ in stored {
         not plan.has_field(:old_form, name)
@@ -214,7 +214,7 @@ pub proof fn saving_keeps_the_other_form(
 
   spec change = plan.changes[at]
 
-  require phase.writes_both, change.is_converted(before)
+  require phase.writes_both, change.forms_agree(before)
   require every name in change.fields(phase.reads) { record.get(name) == before.get(name) }
 
   claim if plan.write(phase, record, before) returns stored {

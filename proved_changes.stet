@@ -5,10 +5,10 @@ part of proved
 pub proof fn a_renamed_field_is_equal(from: Str, to: Str, older: Record, newer: Record) {
   spec change = Change.rename(from, to)
 
-  claim change.says_the_same(older, newer) == (older.get(from) == newer.get(to))
+  claim change.records_agree(older, newer) == (older.get(from) == newer.get(to))
   claim change.is_convertible(older)
   claim change.counterpart(:new_form, newer, none) is not none
-  claim change.would_lose_data(newer) == (newer.has(to) and not newer.has(from))
+  claim change.new_form_holds_more(newer) == (newer.has(to) and not newer.has(from))
 }
 
 pub proof fn a_split_keeps_the_text(
@@ -22,7 +22,7 @@ pub proof fn a_split_keeps_the_text(
 
   spec change = Change.split(from, into, separator)
 
-  claim if change.says_the_same(older, newer) returns is_same {
+  claim if change.records_agree(older, newer) returns is_same {
     is_same == is_joined(older.get(from), values_of(newer, into), separator)
   }
 
@@ -51,7 +51,7 @@ pub proof fn a_merge_keeps_the_text(
 
   spec change = Change.merge(from, into, separator)
 
-  claim if change.says_the_same(older, newer) returns is_same {
+  claim if change.records_agree(older, newer) returns is_same {
     is_same == is_joined(newer.get(into), values_of(older, from), separator)
   }
 
@@ -78,10 +78,10 @@ pub proof fn an_added_field_starts_at_its_initial_value(
   spec change = Change.add(field, initial)
   spec is_filled_in = newer.has(field) or initial is none
 
-  claim change.says_the_same(older, newer) == is_filled_in
+  claim change.records_agree(older, newer) == is_filled_in
   claim change.counterpart(:old_form, older, none) is some([value]) and value == initial
   claim (change.counterpart(:new_form, newer, none) is not none) == is_filled_in
-  claim change.would_lose_data(newer) == (newer.has(field) and newer.get(field) != initial)
+  claim change.new_form_holds_more(newer) == (newer.has(field) and newer.get(field) != initial)
 }
 
 pub proof fn a_dropped_field_gets_its_filler(
@@ -92,7 +92,7 @@ pub proof fn a_dropped_field_gets_its_filler(
 ) {
   spec change = Change.drop(field, filler)
 
-  claim change.says_the_same(older, newer)
+  claim change.records_agree(older, newer)
   claim change.counterpart(:new_form, newer, none) is some([value]) and value == filler
   claim change.filler() == filler
 }

@@ -69,7 +69,7 @@ pub fn a_record_survives_going_back(
   kept = plan.read(:original, stored)
   if writer.reads == :old_form { return plan.read(writer, kept) }
 
-  prove every change in plan.changes { change.is_reversible and change.is_converted(stored) }
+  prove every change in plan.changes { change.is_reversible and change.forms_agree(stored) }
   prove every change in plan.changes {
     change.is_convertible(kept) and not change.has_only(:new_form, kept)
   } by {
@@ -92,7 +92,7 @@ proof fn old_form_settles_the_new(plan: Plan, at: Size, a: Record, b: Record) {
 
   spec change = plan.changes[at]
 
-  require change.is_reversible, change.is_converted(a), change.is_converted(b)
+  require change.is_reversible, change.forms_agree(a), change.forms_agree(b)
   require every name: Text {
     plan.has_field(:new_form, name) or a.get(name) == b.get(name)
   }

@@ -37,7 +37,7 @@ pub fn reads_go_back_only_when_restored(
     phase.check_rollback(running, plan.count_rollback(phase, store, accepting)) else return true
   if previous.reads == phase.reads { return true }
   plan.roll_back(:switch_reads, store[which], accepting) is none
-    and plan.changes.all(change => change.is_converted(store[which]))
+    and plan.changes.all(change => change.forms_agree(store[which]))
 }
 
 // New code left a record in any state. It's restored, the gate lets double writing stop, the new
@@ -72,9 +72,9 @@ pub fn a_record_survives_a_rollback(plan: Plan, stored: Record, accepting: [Text
 
   rebuilt = plan.migrate(:backfill, cleared) else copy cleared
   prove every change in plan.changes {
-    change.is_converted(rebuilt) and change.is_rebuildable(rebuilt)
+    change.forms_agree(rebuilt) and change.is_rebuildable(rebuilt)
   } by {
-    if change.is_converted(cleared) {
+    if change.forms_agree(cleared) {
       prove not has_any_value(values_of(cleared, change.new_fields))
     }
   }
@@ -92,7 +92,7 @@ pub fn a_record_survives_a_rollback(plan: Plan, stored: Record, accepting: [Text
 }
 
 // Old code goes on saving during a rollback, and from add_new down its saves erase the new form. If
-// a save leaves a converted change's fields alone, backfill gives back that change's new values.
+// a change's forms agree, and a save leaves its fields alone, backfill gives back its new values.
 // This returns the backfilled record, or none if the gate waited or a call was refused.
 pub fn a_save_during_a_rollback_loses_nothing(
   plan: Plan,
@@ -108,7 +108,7 @@ pub fn a_save_during_a_rollback_loses_nothing(
 
   spec change = plan.changes[at]
 
-  require plan.changes[at].is_converted(store[which])
+  require plan.changes[at].forms_agree(store[which])
   require values_of(record, plan.changes[at].old_fields)
     == values_of(store[which], plan.changes[at].old_fields)
 
@@ -170,8 +170,8 @@ pub fn going_back_never_panics(plan: Plan, phase: Phase, stored: Record, accepti
 
 proof fn the_old_form_converts(change: Change, before: Record, after: Record, accepting: [Text]) {
   require accepting.is_empty(),
-    change.is_converted(before),
-    not is_at_stake(change, before, accepting)
+    change.forms_agree(before),
+    not change.would_lose_data(before, accepting)
   require values_of(after, change.old_fields) == values_of(before, change.old_fields)
 
   claim change.is_convertible(after)
@@ -192,8 +192,8 @@ proof fn rebuilding_gives_the_same(
   after: Record,
   accepting: [Text],
 ) {
-  require change.is_converted(before), not is_at_stake(change, before, accepting)
-  require change.is_converted(after), change.is_rebuildable(after)
+  require change.forms_agree(before), not change.would_lose_data(before, accepting)
+  require change.forms_agree(after), change.is_rebuildable(after)
   require values_of(after, change.old_fields) == values_of(before, change.old_fields)
 
   claim every name in change.new_fields {

@@ -31,7 +31,7 @@ pub fn no_save_brings_in_what_stops_a_neighbor(
   }
 
   prove if writer.writes_both {
-    every change in plan.changes { change.is_converted(stored) }
+    every change in plan.changes { change.forms_agree(stored) }
   }
 
   prove if not writer.writes_both { identical(stored, record) }
@@ -80,7 +80,7 @@ pub fn no_save_makes_a_record_unconvertible(
 
     // The count found nothing at stake, so the old form converts without the new one's help.
     prove every change in plan.changes {
-      if change.would_lose_data(before) returns is_stray { not is_stray }
+      if change.new_form_holds_more(before) returns holds_more { not holds_more }
     }
 
     prove every change in plan.changes {
@@ -99,7 +99,7 @@ pub fn no_save_makes_a_record_unconvertible(
   }
 
   prove if writer == :write_both {
-    every change in plan.changes { change.is_converted(stored) }
+    every change in plan.changes { change.forms_agree(stored) }
   }
 
   state != :unconvertible
@@ -151,9 +151,9 @@ pub proof fn a_save_keeps_what_old_code_could_not_see(
 fn save_again(plan: Plan, phase: Phase, stored: Record) {
   claim succeeds
     == (plan.is_readable(phase, stored)
-      and not (phase is :write_both | :backfill and plan.has_orphaned_values(:new_form, stored))
+      and not (phase is :write_both | :backfill and plan.has_only_copy(:new_form, stored))
       and (not phase.writes_both or every change in plan.changes {
-        change.is_converted(stored) or change.counterpart(phase.reads, stored, none) is not none
+        change.forms_agree(stored) or change.counterpart(phase.reads, stored, none) is not none
       }))
 
   loaded = plan.read(phase, stored)

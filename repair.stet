@@ -13,7 +13,7 @@ pub fn Plan.repair(self, phase: Phase, stored: Record) -> Record? fails RecordEr
 
   claim if @is_readable(phase, stored) {
     succeeds and result is none
-  } else if @has_orphaned_values(:old_form, stored) {
+  } else if @has_only_copy(:old_form, stored) {
     fails :only_in_old_form(names) and @only_copy(:old_form, stored) == names
   } else if @write(phase, @in_form(:new_form, stored), stored) returns saved {
     succeeds and result is some(repaired) and identical(repaired, saved)

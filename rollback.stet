@@ -149,14 +149,15 @@ fn Plan.at_stake_as_stored(self, stored: Record, accepting: [Text]) -> List<Text
   for at, change in @changes {
     invariant every name: Text {
       fields.has(name) == any earlier in @changes[..at] {
-        is_at_stake(earlier, stored, accepting) and earlier.new_fields.has(name)
+        earlier.would_lose_data(stored, accepting) and earlier.new_fields.has(name)
       }
     }
 
     invariant fields.is_empty()
-      == every earlier in @changes[..at] { not is_at_stake(earlier, stored, accepting) }
+      == every earlier in @changes[..at] { not earlier.would_lose_data(stored, accepting) }
 
-    if change.would_lose_data(stored) and not change.new_fields.all(name => accepted.has(name)) {
+    if change.new_form_holds_more(stored)
+        and not change.new_fields.all(name => accepted.has(name)) {
       fields.extend(change.new_fields)
     }
   }
@@ -186,20 +187,20 @@ fn Plan.restore(self, stored: Record) -> Record? fails RecordError {
   var restored = @write(:switch_reads, loaded, replacing: stored)
 
   spec saved = restored
-  prove every change in @changes { change.is_converted(saved) }
+  prove every change in @changes { change.forms_agree(saved) }
 
   // A save gives fillers only to a new record, and leaves a missing field missing in any other.
   @add_fillers(edit restored)
-  prove every change in @changes { change.is_converted(restored) } by {
+  prove every change in @changes { change.forms_agree(restored) } by {
     prove every name in change.new_fields {
       @has_field(:new_form, name) and not @has_field(:old_form, name)
     }
 
-    fillers_keep_it_converted(change, saved, restored)
+    fillers_keep_the_forms_agreeing(change, saved, restored)
   }
 
-  // A record that comes out the same was converted already.
-  prove every change in @changes { restored != stored or change.is_converted(stored) } by {
+  // If a record comes out the same, its forms agreed already.
+  prove every change in @changes { restored != stored or change.forms_agree(stored) } by {
     same_values(restored, stored, change.old_fields)
     same_values(restored, stored, change.new_fields)
   }
@@ -234,23 +235,23 @@ spec fn is_filled(change: Change, before: Record, after: Record) -> Bool {
   every name in change.old_fields { after.get(name) == (before.get(name) else change.filler()) }
 }
 
-proof fn fillers_keep_it_converted(change: Change, before: Record, after: Record) {
-  require change.is_converted(before), is_filled(change, before, after)
+proof fn fillers_keep_the_forms_agreeing(change: Change, before: Record, after: Record) {
+  require change.forms_agree(before), is_filled(change, before, after)
   require every name in change.new_fields { after.get(name) == before.get(name) }
 
-  claim change.is_converted(after)
+  claim change.forms_agree(after)
 }
 
 // Code in switch_reads could load the record and save it again.
 pub spec fn Plan.can_be_restored(self, stored: Record) -> Bool {
-  @is_ready(:switch_reads, stored)
+  @is_converted(:switch_reads, stored)
     and every change in @changes { change.counterpart(:new_form, stored, stored) is not none }
 }
 
 // Old code would find the same data as new code, and a value in each dropped field with a filler.
 pub spec fn Plan.is_restored(self, stored: Record) -> Bool {
   every change in @changes {
-    change.is_converted(stored)
+    change.forms_agree(stored)
       and (change.filler() is none or every name in change.old_fields { stored.has(name) })
   }
 }
@@ -261,12 +262,8 @@ spec fn has_restored_values(change: Change, before: Record, after: Record) -> Bo
     and every at, name in change.old_fields { after.get(name) == (saved[at] else change.filler()) }
 }
 
-pub spec fn is_at_stake(change: Change, stored: Record, accepting: [Text]) -> Bool {
-  change.would_lose_data(stored) and any name in change.new_fields { not accepting.has(name) }
-}
-
 pub spec fn Plan.would_lose_data(self, stored: Record, accepting: [Text]) -> Bool {
-  any change in @changes { is_at_stake(change, stored, accepting) }
+  any change in @changes { change.would_lose_data(stored, accepting) }
 }
 
 pub spec fn Plan.lists_fields_at_stake(
@@ -277,7 +274,7 @@ pub spec fn Plan.lists_fields_at_stake(
 ) -> Bool {
   names.is_empty() == not @would_lose_data(stored, accepting) and every name: Text {
     names.has(name) == any change in @changes {
-      is_at_stake(change, stored, accepting) and change.new_fields.has(name)
+      change.would_lose_data(stored, accepting) and change.new_fields.has(name)
     }
   }
 }

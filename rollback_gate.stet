@@ -53,8 +53,8 @@ pub fn Phase.check_rollback(
 
   previous = @previous() else return :wait(:nothing_earlier)
   if running.is_empty() { return :wait(:no_copy_listed) }
-  if running.first_where(other => other != self and other != previous) is some(stray) {
-    return :wait(:copy_in_other_phase(stray))
+  if running.first_where(other => other != self and other != previous) is some(misplaced) {
+    return :wait(:copy_in_other_phase(misplaced))
   }
 
   if self is :stop_old_writes | :switch_reads | :write_both | :add_new {

@@ -54,8 +54,8 @@ test "the job does nothing in any other phase" {
 test "a record that turns up unconverted after reads switch is repaired by a backfill of its own" {
   plan = plan_of([rename_mail(), add_tier()])
   phase = each(Phase.switch_reads, Phase.stop_old_writes, Phase.remove_old)
-  stray = record("id=1,mail=a@b")
-  expect plan.state_of(phase, stray) == :unconverted
-  expect plan.migrate(:backfill, stray) is some(repaired)
+  late = record("id=1,mail=a@b")
+  expect plan.state_of(phase, late) == :unconverted
+  expect plan.migrate(:backfill, late) is some(repaired)
     and plan.read(phase, repaired) == record("id=1,email=a@b,tier=free")
 }
