@@ -177,15 +177,6 @@ proof fn the_old_form_converts(change: Change, before: Record, after: Record, ac
   claim change.is_convertible(after)
 }
 
-proof fn same_old_values(plan: Plan, at: Size, a: Record, b: Record) {
-  require at < plan.changes.size
-  require every name: Text {
-    plan.has_field(:new_form, name) or a.get(name) == b.get(name)
-  }
-
-  claim values_of(a, plan.changes[at].old_fields) == values_of(b, plan.changes[at].old_fields)
-}
-
 proof fn rebuilding_gives_the_same(
   change: Change,
   before: Record,

@@ -1,5 +1,90 @@
-// The laws that keep one copy's save from erasing another copy's work, or making its saves fail.
+// The laws about reading and writing. Neighbors can read each other's records, and a save doesn't
+// erase a neighbor's work or make its saves fail.
 part of proved
+
+// Code can read what its own phase or a neighbor wrote. In the same form it gets the same record,
+// and in the other it gets values that agree with those that were written. This returns none if the
+// write was refused, and would fail if the read was.
+pub fn neighbors_can_read(
+  plan: Plan,
+  writer: Phase,
+  reader: Phase,
+  record: Record,
+  replacing: Record?,
+) -> Record? {
+  require may_run_together(writer, reader)
+
+  claim succeeds
+  claim if succeeds and result is some(seen) {
+    if reader.reads == writer.reads {
+      every name: Text { seen.get(name) == record.get(name) }
+    } else {
+      every change in plan.changes { sees_agreeing_values(change, writer.reads, record, seen) }
+    }
+  }
+
+  stored = plan.write(writer, record, replacing) catch _ { return none }
+  prove if writer.writes_both {
+    every change in plan.changes { change.forms_agree(stored) }
+  }
+
+  loaded = plan.read(reader, stored)
+  prove every change in plan.changes {
+    reader.reads == writer.reads or sees_agreeing_values(change, writer.reads, record, loaded)
+  } by {
+    same_values(loaded, stored, change.fields(reader.reads))
+  }
+
+  loaded
+}
+
+spec fn sees_agreeing_values(change: Change, form: Form, written: Record, seen: Record) -> Bool {
+  if form == :old_form {
+    change.records_agree(written, seen)
+  } else {
+    change.records_agree(seen, written)
+  }
+}
+
+// The service goes on saving while the store is counted and its schema changes. No save needs a
+// field that may not be there, or undoes what a count has found. This names the phases, so that it
+// doesn't rest on their table.
+pub proof fn saving_suits_the_phase(plan: Plan, phase: Phase, record: Record, replacing: Record?) {
+  claim if plan.write(phase, record, replacing) returns stored {
+    match phase {
+      :original | :add_new => every name, _ in stored { not plan.has_field(:new_form, name) }
+      :write_both | :backfill | :switch_reads => every change in plan.changes {
+        change.forms_agree(stored)
+      }
+      :stop_old_writes | :remove_old | :finished => every name, _ in stored {
+        not plan.has_field(:old_form, name)
+      }
+    }
+  }
+}
+
+// While both forms are written, a writer that leaves a change's fields alone leaves both its forms
+// alone.
+pub proof fn saving_keeps_the_other_form(
+  plan: Plan,
+  phase: Phase,
+  record: Record,
+  before: Record,
+  at: Size,
+) {
+  require at < plan.changes.size
+
+  spec change = plan.changes[at]
+
+  require phase.writes_both, change.forms_agree(before)
+  require every name in change.fields(phase.reads) { record.get(name) == before.get(name) }
+
+  claim if plan.write(phase, record, before) returns stored {
+    every name in change.fields(phase.reads.other()) { stored.get(name) == before.get(name) }
+  }
+
+  same_values(record, before, change.fields(phase.reads))
+}
 
 // After a save, code in the same phase or a neighbor can load the record and save it again, unless
 // it's stopped by values that the first save found there and left alone.
@@ -145,23 +230,4 @@ pub proof fn a_save_keeps_what_old_code_could_not_see(
   claim if plan.write(writer, record, before) returns stored {
     every name in change.new_fields { not before.has(name) or stored.get(name) == before.get(name) }
   }
-}
-
-// Loads a record and saves it, and fails if either call is refused.
-fn save_again(plan: Plan, phase: Phase, stored: Record) {
-  claim succeeds
-    == (plan.is_readable(phase, stored)
-      and not (phase is :write_both | :backfill and plan.has_only_copy(:new_form, stored))
-      and (not phase.writes_both or every change in plan.changes {
-        change.forms_agree(stored) or change.counterpart(phase.reads, stored, none) is not none
-      }))
-
-  loaded = plan.read(phase, stored)
-  prove every change in plan.changes {
-    values_of(loaded, change.fields(phase.reads)) == values_of(stored, change.fields(phase.reads))
-  } by {
-    same_values(loaded, stored, change.fields(phase.reads))
-  }
-
-  _ = plan.write(phase, loaded, replacing: stored)
 }
