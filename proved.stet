@@ -1,4 +1,9 @@
-// The package's rules, as laws about its real calls. This file is only here for its proofs.
+// The package's rules, as laws about its real calls. This module is only here for its proofs. Each
+// part has the laws about one subject, and this file has what they share.
+//
+// A law is a `proof fn` if its claim can make the calls itself. One that has to catch a refusal, or
+// give the prover a step between two calls, is a `fn`. Where that returns whether the rule held, it
+// returns a Bool if code can work that out, and a ProofOnly<Bool> if it takes `every` or `any`.
 part proved_adapters, proved_changes, proved_gate, proved_mark, proved_migration, proved_rollback
 
 import ./changes { Change, Separator }
@@ -17,7 +22,13 @@ pub fn may_run_together(one: Phase, other: Phase) -> Bool {
 }
 
 // Only a caller's own conversion can make a call on a record panic.
-pub fn built_in_changes_never_panic(plan: Plan, phase: Phase, record: Record, replacing: Record?) {
+pub fn built_in_changes_never_panic(
+  plan: Plan,
+  phase: Phase,
+  record: Record,
+  replacing: Record?,
+  accepting: [Text],
+) {
   require plan.changes.all(change => change.is_built_in())
 
   claim never panics
@@ -25,7 +36,10 @@ pub fn built_in_changes_never_panic(plan: Plan, phase: Phase, record: Record, re
   _ = plan.read(phase, record) catch _ {}
   _ = plan.write(phase, record, replacing) catch _ {}
   _ = plan.migrate(phase, record) catch _ {}
+  _ = plan.repair(phase, record) catch _ {}
+  _ = plan.roll_back(phase, record, accepting) catch _ {}
   _ = plan.state_of(phase, record)
+  _ = plan.fields_at_stake(phase, record, accepting)
 }
 
 // A proof has to hold for every function that's stored outside the tests, and this stores one that
@@ -62,6 +76,7 @@ fn save_again(plan: Plan, phase: Phase, stored: Record) {
   _ = plan.write(phase, loaded, replacing: stored)
 }
 
+// An old field isn't a new one, so records that differ only in new fields have the same old values.
 proof fn same_old_values(plan: Plan, at: Size, a: Record, b: Record) {
   require at < plan.changes.size
   require every name: Text {

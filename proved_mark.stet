@@ -1,8 +1,9 @@
-// The laws about the point of no return.
+// The laws about the mark, which is the point of no return. It's about going back to code that
+// keeps only the old form, without the rollback job and gate.
 part of proved
 
 // Before the point of no return, no write puts anything in the new form that the old form lacks.
-pub proof fn going_back_loses_nothing(
+pub proof fn before_the_mark_a_save_can_be_rebuilt(
   plan: Plan,
   phase: Phase,
   record: Record,
@@ -20,7 +21,7 @@ pub proof fn going_back_loses_nothing(
 }
 
 // Nor does the migration job, and it leaves the old form as it was.
-pub proof fn going_back_after_migrating_loses_nothing(
+pub proof fn before_the_mark_a_migration_can_be_rebuilt(
   plan: Plan,
   phase: Phase,
   before: Record,
@@ -40,19 +41,15 @@ pub proof fn going_back_after_migrating_loses_nothing(
     change.is_rebuildable(stored)
   }
 
-  prove every name in change.old_fields {
-    plan.has_field(:old_form, name) and not plan.has_field(:new_form, name)
-  }
-
   proof if plan.migrate(phase, before) returns some(stored) {
-    same_values(stored, before, change.old_fields)
+    same_old_values(plan, at, stored, before)
   }
 }
 
 // The same rule, as a user would see it. A record is saved before the mark, the service goes back
 // to code that keeps only the old form, and the plan is carried out again. This returns what the
 // writer's phase then reads, or none if the write was refused. No later call can be refused.
-pub fn a_record_survives_going_back(
+pub fn before_the_mark_the_old_form_is_enough(
   plan: Plan,
   writer: Phase,
   record: Record,
@@ -99,14 +96,12 @@ proof fn old_form_settles_the_new(plan: Plan, at: Size, a: Record, b: Record) {
 
   claim every name in change.new_fields { a.get(name) == b.get(name) }
 
-  prove every name in change.old_fields {
-    plan.has_field(:old_form, name) and not plan.has_field(:new_form, name)
-  }
+  same_old_values(plan, at, a, b)
 }
 
 // The mark isn't too early. Where it's on switch_reads, that phase accepts two different records
 // that look the same to old code, so nothing could tell them apart after going back.
-pub fn going_back_from_switch_reads_can_lose_data(plan: Plan) -> ProofOnly<Bool> {
+pub fn a_mark_on_switch_reads_is_not_too_early(plan: Plan) -> ProofOnly<Bool> {
   require plan.changes.all(change => change.is_built_in())
   require plan.point_of_no_return() == :switch_reads
 
@@ -223,7 +218,7 @@ proof fn samples_are_twins(change: Change, one: Record, twin: Record) {
 }
 
 // Where it's on stop_old_writes, a save in that phase erases old values, of which there are some.
-pub proof fn going_back_from_stop_old_writes_can_lose_data(
+pub proof fn a_mark_on_stop_old_writes_is_not_too_early(
   plan: Plan,
   record: Record,
   before: Record,

@@ -17,7 +17,7 @@ pub fn every_phase_can_read_what_was_migrated(
 // Until double writing starts, the new fields may hold anything, such as a column's default or a
 // leftover from a rollback. If the gate lets it start, backfill accepts every record, and leaves it
 // with just what its old form converts to. This returns none if the gate waited.
-pub fn backfill_leaves_nothing_stale(
+pub fn backfill_gives_just_what_the_old_form_converts_to(
   plan: Plan,
   running: [Phase],
   store: [Record],
@@ -45,11 +45,7 @@ pub fn backfill_leaves_nothing_stale(
   // This call shows the prover what the count found out about this record.
   _ = plan.state_of(:add_new, stored)
   backfilled = plan.migrate(:backfill, stored) else copy stored
-  prove every name in change.old_fields {
-    plan.has_field(:old_form, name) and not plan.has_field(:new_form, name)
-  }
-
-  proof same_values(backfilled, stored, change.old_fields)
+  proof same_old_values(plan, at, backfilled, stored)
   backfilled
 }
 
@@ -65,13 +61,4 @@ pub fn a_repair_keeps_the_new_form(plan: Plan, phase: Phase, stored: Record) -> 
 
   answer = plan.repair(phase, stored) catch _ { none }
   plan.read(phase, try answer)
-}
-
-// Only a caller's own conversion can make the repair panic.
-pub fn repairing_never_panics(plan: Plan, phase: Phase, stored: Record) {
-  require plan.changes.all(change => change.is_built_in())
-
-  claim never panics
-
-  _ = plan.repair(phase, stored) catch _ {}
 }

@@ -158,16 +158,6 @@ pub fn the_loss_is_known_in_advance(
   proof_only(every name: Text { now.has(name) == later.has(name) })
 }
 
-// Only a caller's own conversion can make the job, or the question of what's at stake, panic.
-pub fn going_back_never_panics(plan: Plan, phase: Phase, stored: Record, accepting: [Text]) {
-  require plan.changes.all(change => change.is_built_in())
-
-  claim never panics
-
-  _ = plan.roll_back(phase, stored, accepting) catch _ {}
-  _ = plan.fields_at_stake(phase, stored, accepting)
-}
-
 proof fn the_old_form_converts(change: Change, before: Record, after: Record, accepting: [Text]) {
   require accepting.is_empty(),
     change.forms_agree(before),
