@@ -1,5 +1,4 @@
-import sim
-import tasks
+// The conversions themselves, which are private. Tests of public calls are in tests/.
 
 fn texts(parts: [Str?]) -> Values { parts.map(part => part.map(text => Value.text(text))) }
 
@@ -53,12 +52,4 @@ test "a conversion sees only the values that are present, and may refuse one" {
   expect change.forward([:bool(true)]) is some([some(:bool(false))])
   expect change.backward([none]) is some([none])
   expect change.forward([:int(1)]) is none
-}
-
-fn unchanged(values: Values) -> Values? { values }
-
-test "a conversion that returns the wrong number of items is a bug" {
-  sim.allow_panics(1)
-  change = Change.custom(["a"], ["x", "y"], unchanged, unchanged)
-  expect tasks.isolated(() => change.forward([none])) fails tasks.StopReport { .. }
 }

@@ -1,6 +1,7 @@
 import expand_contract { Change, Phase, Plan, Record, Value }
 import ./helpers {
-  add_tier, dollars_to_cents, drop_fax, merge_address, plan_of, record, rename_mail, split_name,
+  add_tier, as_it_is, dollars_to_cents, drop_fax, merge_address, plan_of, record, rename_mail,
+  split_name,
 }
 
 test "each phase of a rename stores the forms that its neighbors read" {
@@ -130,8 +131,6 @@ test "a refusal names the change that caused it, and no other" {
 fn shout(value: Value) -> Value? {
   if value is :text(text) { :text("{text}!") } else { none }
 }
-
-fn as_it_is(value: Value) -> Value? { value }
 
 test "a changed field is converted again, even if the stored new form converts back to it" {
   plan = plan_of([Change.convert("name", "greeting", shout, as_it_is)])

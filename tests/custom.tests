@@ -1,7 +1,9 @@
 // The proofs take a caller's own conversions as given, so this takes one with two fields on each
 // side through every call. Its fields are neither alike nor in alphabetical order.
 import expand_contract { Change, Phase, Plan, Values }
-import ./helpers { record }
+import sim
+import tasks
+import ./helpers { as_they_are, record }
 
 fn to_length(values: Values) -> Values? {
   [some(:int(start)), some(:int(end))] = values else return none
@@ -83,4 +85,12 @@ test "every refusal names some fields, all of them from the change that refused"
   expect plan.write(phase, record(""), none) fails :unconvertible(names)
     and not names.is_empty()
     and names.all(name => from.has(name) or to.has(name))
+}
+
+test "a conversion that returns the wrong number of items is a bug" {
+  sim.allow_panics(1)
+  plan = Plan.new(["a"], [Change.custom(["a"], ["x", "y"], as_they_are, as_they_are)])
+  expect tasks.isolated(() => plan.write(:write_both, record(""), none)) fails tasks.StopReport {
+    ..,
+  }
 }

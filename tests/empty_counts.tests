@@ -31,11 +31,18 @@ test "nothing is skipped on counts of no records, unless the store is said to be
   ) == :advance(:switch_reads)
 }
 
-test "a step that needs no counts isn't held up by them" {
+test "a step that needs no counts isn't held up by them, whatever is said of the store" {
   plan = mail_plan()
-  expect Phase.original.check_advance([:original], plan.count(:original, [])) == :advance(:add_new)
-  expect Phase.backfill.check_rollback([:backfill], plan.count_rollback(:backfill, []))
-    == :go_back(:write_both)
+  is_store_empty = each(false, true)
+  expect Phase.original.check_advance(
+    [:original],
+    plan.count(:original, []),
+    is_store_empty: is_store_empty,
+  ) == :advance(:add_new)
+
+  phase = each(Phase.finished, :remove_old, :backfill)
+  expect phase.check_rollback([phase], plan.count_rollback(phase, []), is_store_empty)
+    == :go_back(Phase.all[Int(phase) - 1])
 }
 
 test "the forward gate's other reasons come first, whatever is said of the store" {

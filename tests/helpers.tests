@@ -1,4 +1,4 @@
-import expand_contract { Change, Plan, Record, Value }
+import expand_contract { Change, Plan, Record, Value, Values }
 
 // Builds a record from a line such as "id=7,name=Ada King". A whole number becomes an int.
 pub fn record(line: Str) -> Record {
@@ -27,6 +27,10 @@ pub fn add_tier() -> Change { Change.add("tier", :text("free")) }
 pub fn drop_fax() -> Change { Change.drop("fax", :text("n/a")) }
 
 pub fn mail_plan() -> Plan { plan_of([rename_mail(), add_tier()]) }
+
+pub fn as_it_is(value: Value) -> Value? { value }
+
+pub fn as_they_are(values: Values) -> Values? { values }
 
 pub fn dollars_to_cents(is_reversible: Bool = false) -> Change {
   Change.convert("dollars", "cents", to_cents, to_dollars, is_reversible)

@@ -2,8 +2,8 @@
 // can't save.
 import expand_contract { Change, Counts, Phase, Plan, Record, Value }
 import ./helpers {
-  add_tier, convert_zip, drop_fax, merge_address, plan_of, record, rename_mail, split_name,
-  zip_to_number,
+  add_tier, convert_zip, drop_fax, mail_plan, merge_address, plan_of, record, rename_mail,
+  split_name, zip_to_number,
 }
 
 fn zip_plan() -> Plan {
@@ -13,8 +13,6 @@ fn zip_plan() -> Plan {
 fn customer(zip: Str, mail: Str = "a@x") -> Record {
   Map.of_pairs([("id", :int(1)), ("zip", :text(zip)), ("mail", :text(mail))])
 }
-
-fn tier_plan() -> Plan { Plan.new(["id", "mail"], [rename_mail(), add_tier()]) }
 
 test "add_new refuses a value that write_both couldn't save, and original doesn't" {
   plan = zip_plan()
@@ -34,7 +32,7 @@ test "a bad value that's stored already doesn't block other edits in add_new" {
 }
 
 test "stop_old_writes refuses a value that switch_reads couldn't save, and remove_old doesn't" {
-  plan = tier_plan()
+  plan = mail_plan()
   replacing: Record? = each(none, record("id=1,mail=a@x,email=a@x,tier=gold"))
   without_tier = record("id=1,email=a@x")
   expect plan.write(:stop_old_writes, without_tier, replacing) fails :unconvertible(["tier"])
@@ -42,7 +40,7 @@ test "stop_old_writes refuses a value that switch_reads couldn't save, and remov
 }
 
 test "a field that's missing already doesn't block other edits in stop_old_writes" {
-  expect tier_plan().write(:stop_old_writes, record("id=1,email=b@x"), record("id=1,email=a@x"))
+  expect mail_plan().write(:stop_old_writes, record("id=1,email=b@x"), record("id=1,email=a@x"))
     == record("id=1,email=b@x")
 }
 

@@ -109,9 +109,3 @@ test "a scan that stops short doesn't take reads back" {
   expect Phase.switch_reads.check_rollback([:switch_reads, :backfill], counts)
     == :go_back(:backfill)
 }
-
-test "a store that's said to be empty may go back" {
-  phase = each(Phase.all[1..])
-  counts = user_plan().count_rollback(phase, [])
-  expect phase.check_rollback([phase], counts, is_store_empty: true) is :go_back(_)
-}

@@ -105,7 +105,7 @@ fn Service.migrate(edit self, phase: Phase, at: Size) {
   if phase == :add_new and @has_leftovers(at) {
     expect @plan.state_of(phase, @store[at]) == :unconvertible
 
-    // This is the repair that README.md gives.
+    // A save in add_new discards the leftovers.
     @store[at] = @plan.write(phase, @plan.read(phase, @store[at]), @store[at])
   }
 

@@ -1,6 +1,5 @@
-import ./records { Value, Values }
-
-fn plan_of(changes: List<Change>) -> Plan { Plan.new(["id", "name", "mail", "fax"], changes) }
+import expand_contract { Change, Form }
+import ./helpers { as_it_is, as_they_are, plan_of }
 
 test "a plan knows which form each field belongs to" {
   plan = plan_of([Change.rename("mail", "email")])
@@ -44,10 +43,6 @@ test "one change that isn't reversible brings the point of no return forward" {
   change = each(Change.split("name", ["first", "last"], " "), Change.add("tier"))
   expect plan_of([Change.drop("fax"), change]).point_of_no_return() == :switch_reads
 }
-
-fn as_it_is(value: Value) -> Value? { value }
-
-fn as_they_are(values: Values) -> Values? { values }
 
 test "a caller's own conversion isn't taken to be reversible unless it says so" {
   silent = each(

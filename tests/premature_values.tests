@@ -1,14 +1,69 @@
-// The original code may have no adapters. After a rollback it then changes the old fields, and
-// leaves the new ones as they were.
-import expand_contract { Change, Phase, Plan, Record, Value, Values }
-import ./helpers { add_tier, dollars_to_cents, plan_of, record, split_name }
+// Before double writing starts, a new field can hold a value in two ways. A store may fill it in by
+// itself, as a column with a default does. Or it's left over from a rollback, after which original
+// code with no adapters changes the old fields, and leaves the new ones as they were.
+import expand_contract { Change, Counts, Phase, Plan, Record, Value, Values }
+import ./helpers { add_tier, dollars_to_cents, mail_plan, plan_of, record, split_name }
+
+fn active_plan() -> Plan { Plan.new(["id"], [Change.add("is_active", :bool(true))]) }
+
+fn user(id: Int, is_active: Bool) -> Record {
+  Map.of_pairs([("id", :int(id)), ("is_active", :bool(is_active))])
+}
+
+test "a default that isn't the initial value holds up double writing" {
+  plan = active_plan()
+  phase = each(Phase.original, Phase.add_new)
+  expect plan.state_of(phase, user(1, is_active: false)) == :unconvertible
+  expect plan.state_of(phase, user(2, is_active: true)) == :new_only
+  expect plan.state_of(phase, record("id=3")) == :unconverted
+  expect Phase.add_new.check_advance([:add_new], plan.count(:add_new, [user(1, is_active: false)]))
+    == :wait(:unconvertible_records(1))
+}
+
+test "from write_both on, the same value may be new code's work" {
+  phase = each(Phase.all.filter(phase => not phase.is_before(:write_both)))
+  expect active_plan().state_of(phase, user(1, is_active: false)) == :new_only
+}
+
+test "an added field with no initial value has to be empty until write_both, and may be cleared" {
+  plan = Plan.new(["id"], [Change.add("note")])
+  bare = record("id=1")
+  noted = record("id=2,note=hi")
+  expect plan.state_of(:add_new, bare) == :new_only
+  expect plan.fields_at_stake(:add_new, bare).is_empty()
+  expect plan.state_of(:add_new, noted) == :unconvertible
+  expect plan.fields_at_stake(:add_new, noted) == ["note"]
+
+  counts = plan.count(:write_both, [bare, noted])
+  expect counts == Counts { phase: :write_both, total: 2, new_only: 2 }
+  expect Phase.write_both.check_advance([:write_both], counts, skip_ahead: true)
+    == :advance(:switch_reads)
+  expect plan.write(:switch_reads, record("id=2"), noted) == record("id=2")
+}
+
+test "a new form with no old one holds up double writing, until it's discarded" {
+  plan = mail_plan()
+  stored = record("id=4,email=a@x")
+  expect plan.state_of(:add_new, stored) == :unconvertible
+
+  saved = plan.write(:add_new, plan.read(:add_new, stored), stored)
+  expect plan.state_of(:add_new, saved) == :unconverted
+}
+
+test "a new form that backfill will replace is only unconverted" {
+  expect mail_plan().state_of(:add_new, record("id=5,mail=a@x,email=z@x,tier=free")) == :unconverted
+}
+
+test "the step that makes room for the new form warns against defaults" {
+  expect active_plan().steps()[Int(Phase.add_new)].instruction.contains("with no defaults")
+}
 
 fn may_advance(plan: Plan, phase: Phase, stored: Record) -> Bool {
   phase.check_advance([phase], plan.count(phase, [stored])) is :advance(_)
 }
 
-// Takes one record from add_new to switch_reads, with the repair that README.md gives, and returns
-// what new code then reads.
+// Takes one record from add_new to switch_reads, and returns what new code then reads. If the gate
+// waits in add_new, a save there discards the record's new fields.
 fn roll_forward(plan: Plan, left: Record) -> Record {
   var stored = copy left
   if not may_advance(plan, :add_new, stored) {

@@ -1,3 +1,5 @@
+import expand_contract { Counts, Decision, Phase }
+
 test "the phases add, write both, convert, switch and remove, in that order" {
   var phase = Phase.original, names = List<Text>()
   while phase.next() is some(next) {
@@ -95,14 +97,6 @@ test "the gate waits if no copy is listed, whatever the counts" {
   expect Phase.backfill.check_advance([], converted) == :wait(:no_copy_listed)
   expect Phase.backfill.check_advance([:backfill], converted) == :advance(:switch_reads)
   expect Phase.finished.check_advance([]) == :wait(:already_finished)
-}
-
-test "a store that's said to be empty may advance" {
-  expect Phase.backfill.check_advance(
-    [:backfill],
-    Counts { phase: :backfill, total: 0 },
-    is_store_empty: true,
-  ) == :advance(:switch_reads)
 }
 
 test "the largest counts don't overflow" {
