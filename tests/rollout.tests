@@ -1,10 +1,14 @@
 // Rolls a plan through a service whose copies run two phases at once, and compares what each copy
 // reads with a model. The model's conversions are written out by hand.
-import expand_contract { Change, Form, Phase, Plan, Record }
+//
+// This goes back only as far as the mark allows, with no rollback job or gate, so nothing may be
+// lost in either form. Unlike round_trips.tests, it has skips, and original code with no adapters.
+import expand_contract { Change, Form, Phase, Record }
 import random
 import ./helpers {
   add_tier, dollars_to_cents, drop_fax, merge_address, plan_of, record, rename_mail, split_name,
 }
+import ./service { Service }
 
 // What some related fields hold, as old code and new code see them.
 data Setting { older: Text, newer: Text }
@@ -41,15 +45,11 @@ const irreversible_groups: List<Group> = [
   },
 ]
 
-type Service {
-  plan: Plan,
+type Rollout {
+  service: Service,
   groups: List<Group>,
-  rng: random.Rng,
   skip_ahead: Bool,
-  phase: Phase = :original,
-  leaving: Phase = :original,  // Some copies still run this, until a deployment is complete.
   furthest: Phase = :original,
-  store: List<Record> = [],
   model: List<List<Setting>> = [],  // For each record, a setting for each group.
 }
 
@@ -61,92 +61,88 @@ fn view(settings: [Setting], form: Form) -> Record {
   record(settings.map(setting => setting.seen_in(form)).join(","))
 }
 
-fn Service.choose(edit self, group: Size, form: Form) -> Setting {
+fn Rollout.choose(edit self, group: Size, form: Form) -> Setting {
   choices = copy if form == :old_form { @groups[group].by_old } else { @groups[group].by_new }
-  (older, newer) = choices[@rng.below(choices.size)]
+  (older, newer) = choices[@service.rng.below(choices.size)]
   Setting { older, newer }
 }
 
-fn Service.create(edit self, phase: Phase) {
+fn Rollout.create(edit self, phase: Phase) {
   settings = List.filled_by(@groups.size, group => @choose(group, phase.reads))
-  @store.push(@plan.write(phase, view(settings, phase.reads), replacing: none))
+  @service.create(phase, view(settings, phase.reads))
   @model.push(settings)
 }
 
-fn Service.update(edit self, phase: Phase, at: Size) {
+fn Rollout.update(edit self, phase: Phase, at: Size) {
   form = phase.reads
-  group = @rng.below(@groups.size)
+  group = @service.rng.below(@groups.size)
   before = copy @model[at][group]
   after = @choose(group, form)
   if after.seen_in(form) != before.seen_in(form) { @model[at][group] = after }
 
   // The original code has no adapter, and passes on the fields that it doesn't know.
-  var loaded = if phase == :original { copy @store[at] } else { @plan.read(phase, @store[at]) }
+  var loaded = if phase == :original { copy @service.store[at] } else { @service.load(phase, at) }
   for name, _ in record(before.seen_in(form)) { loaded.swap_remove(name) }
   for name, value in record(after.seen_in(form)) { loaded[name] = value }
-  saved = if phase == :original { loaded } else { @plan.write(phase, loaded, @store[at]) }
-  @store[at] = saved
+  if phase == :original { @service.store[at] = loaded } else { @service.save(phase, at, loaded) }
 }
 
 // Whether the original code cleared a group's fields after a rollback, and left its new ones
 // behind.
-fn Service.has_leftovers(self, at: Size) -> Bool {
+fn Rollout.has_leftovers(self, at: Size) -> Bool {
   for group, setting in @model[at] {
     if setting.older != "" or setting.newer != "" { continue }
     for (_, newer) in @groups[group].by_old {
-      if record(newer).any((name, _) => @store[at].has(name)) { return true }
+      if record(newer).any((name, _) => @service.store[at].has(name)) { return true }
     }
   }
 
   false
 }
 
-fn Service.migrate(edit self, phase: Phase, at: Size) {
+fn Rollout.migrate(edit self, phase: Phase, at: Size) {
   if phase == :add_new and @has_leftovers(at) {
-    expect @plan.state_of(phase, @store[at]) == :unconvertible
+    expect @service.plan.state_of(phase, @service.store[at]) == :unconvertible
 
     // A save in add_new discards the leftovers.
-    @store[at] = @plan.write(phase, @plan.read(phase, @store[at]), @store[at])
+    @service.save(phase, at, @service.load(phase, at))
   }
 
-  if @plan.migrate(phase, @store[at]) is some(stored) { @store[at] = stored }
+  if @service.plan.migrate(phase, @service.store[at]) is some(stored) {
+    @service.store[at] = stored
+  }
 }
 
-fn Service.try_to_advance(edit self) {
-  counts = @plan.count(@phase, @store)
-  decision =
-    @phase.check_advance([@leaving, @phase], counts, @skip_ahead, is_store_empty: @store.is_empty())
-  :advance(next) = decision else return
-  @phase = next
-  if @furthest.is_before(next) { @furthest = next }
+fn Rollout.try_to_advance(edit self) {
+  @service.try_to_advance(@skip_ahead)
+  if @furthest.is_before(@service.phase) { @furthest = @service.phase }
 }
 
 // Goes back one phase, unless that would return to the old form after the point of no return.
-fn Service.try_to_go_back(edit self) {
-  if @leaving != @phase or @phase == :original { return }
-  previous = Phase.all[Int(@phase) - 1]
-  if previous.reads == :new_form or @furthest.is_before(@plan.point_of_no_return()) {
-    @phase = previous
+fn Rollout.try_to_go_back(edit self) {
+  if @service.leaving != @service.phase or @service.phase == :original { return }
+  previous = Phase.all[Int(@service.phase) - 1]
+  if previous.reads == :new_form or @furthest.is_before(@service.plan.point_of_no_return()) {
+    @service.phase = previous
   }
 }
 
-fn Service.take_a_step(edit self) {
-  actor = if @rng.below(2) == 0 { @phase } else { @leaving }
-  at = @rng.below(@store.size)
-  match @rng.below(12) {
-    0 => if @store.size < 4 { @create(actor) }
+fn Rollout.take_a_step(edit self) {
+  (actor, at) = @service.pick_an_actor()
+  match @service.rng.below(12) {
+    0 => if @service.store.size < 4 { @create(actor) }
     1..=4 => @update(actor, at)
     5..=7 => @migrate(actor, at)
-    8 => @leaving = @phase
+    8 => @service.finish_the_deployment()
     9 | 10 => @try_to_advance()
     else => @try_to_go_back()
   }
 }
 
-fn Service.expect_every_copy_to_read_the_model(self) {
-  for phase in [@leaving, @phase] {
-    for at, stored in @store {
-      expect @plan.read(phase, stored) == view(@model[at], phase.reads)
+fn Rollout.expect_every_copy_to_read_the_model(self) {
+  for phase in @service.running() {
+    for at, stored in @service.store {
+      expect @service.plan.read(phase, stored) == view(@model[at], phase.reads)
     }
   }
 }
@@ -160,26 +156,30 @@ test "no copy ever reads a wrong value, going forward or back" (seed: u32, is_re
   }
 
   skip_ahead = each(false, true)
-  var service = Service { plan: plan_of(changes), groups, rng: random.new(seed), skip_ahead }
+  var rollout = Rollout {
+    service: Service { plan: plan_of(changes), rng: random.new(seed) },
+    groups,
+    skip_ahead,
+  }
 
   // An empty store looks ready for anything, until a copy that's being replaced saves a record.
-  if each(false, true) { service.try_to_advance() }
-  service.create(:original)
+  if each(false, true) { rollout.try_to_advance() }
+  rollout.create(:original)
   for _ in 0..200 {
-    service.take_a_step()
-    service.expect_every_copy_to_read_the_model()
+    rollout.take_a_step()
+    rollout.expect_every_copy_to_read_the_model()
   }
 
   // Wherever that left it, the plan can be finished.
   for _ in Phase.all {
-    service.leaving = service.phase
-    for at in 0..service.store.size { service.migrate(service.phase, at) }
-    service.try_to_advance()
-    service.expect_every_copy_to_read_the_model()
+    rollout.service.finish_the_deployment()
+    for at in 0..rollout.service.store.size { rollout.migrate(rollout.service.phase, at) }
+    rollout.try_to_advance()
+    rollout.expect_every_copy_to_read_the_model()
   }
 
-  expect service.phase == :finished
-  expect service.store == service.model.map(settings => view(settings, :new_form))
+  expect rollout.service.phase == :finished
+  expect rollout.service.store == rollout.model.map(settings => view(settings, :new_form))
 }
 
 // The rollout above shows that the mark is early enough, and this that it isn't too early.
