@@ -1,5 +1,5 @@
 // The phases of a plan, in order, and what code does in each.
-part gate, rollback_gate
+part forward_gate, gates, rollback_gate
 
 // The old form is the fields that a plan replaces, and the new form is those that replace them.
 pub type Form = old_form | new_form

@@ -52,9 +52,8 @@ pub fn Phase.check_rollback(
   }
 
   previous = @previous() else return :wait(:nothing_earlier)
-  if running.is_empty() { return :wait(:no_copy_listed) }
-  if running.first_where(other => other != self and other != previous) is some(misplaced) {
-    return :wait(:copy_in_other_phase(misplaced))
+  if objection_to_copies(running, earliest: previous, latest: self) is some(reason) {
+    return :wait(reason)
   }
 
   if self is :stop_old_writes | :switch_reads | :write_both | :add_new {
@@ -66,7 +65,10 @@ pub fn Phase.check_rollback(
 }
 
 fn RollbackCounts.objection(self, phase: Phase, is_store_empty: Bool) -> Reason? {
-  if @phase != phase { return :counted_in_other_phase(@phase) }
+  objection_to_counts(phase, @phase, @total, is_store_empty, @objection_to_numbers(phase))
+}
+
+fn RollbackCounts.objection_to_numbers(self, phase: Phase) -> Reason? {
   if @seen != @total { return :wrong_number_seen(@seen, @total) }
 
   // A save in switch_reads has to write the old form, and one in backfill starts from it.
@@ -81,9 +83,6 @@ fn RollbackCounts.objection(self, phase: Phase, is_store_empty: Bool) -> Reason?
   }
 
   if phase == :add_new and @has_new_fields > 0 { return :new_fields_remain(@has_new_fields) }
-
-  // A query that fails gives an empty list too.
-  if @total == 0 and not is_store_empty { return :no_records_counted }
   none
 }
 

@@ -12,48 +12,6 @@ pub data Counts {
 
 pub type Decision = advance(Phase) | wait(Reason)
 
-pub type Reason =
-  | already_finished
-  | no_copy_listed
-  | copy_in_other_phase(Phase)
-  | needs_counts
-  | counted_in_other_phase(Phase)
-  | miscounted(counted: Int, total: Int)
-  | unconvertible_records(Int)
-  | unconverted_records(Int)
-  | old_fields_remain(Int)
-  | no_records_counted
-  // Only `check_rollback` gives the rest.
-  | nothing_earlier
-  | wrong_number_seen(seen: Int, total: Int)
-  | unrestorable_records(Int)
-  | unrestored_records(Int)
-  | records_would_lose_data(Int)
-  | new_fields_remain(Int)
-
-pub Reason is Shown {
-  fn text(self) -> Text {
-    match self {
-      :already_finished => "the plan is finished"
-      :no_copy_listed => "no running copy was listed"
-      :copy_in_other_phase(phase) => "a copy of the service is running {phase.name}"
-      :needs_counts => "the records have to be counted first"
-      :counted_in_other_phase(phase) => "the counts are from {phase.name}, so count again"
-      :miscounted(counted, total) => "the counts add up to {counted}, but the total is {total}"
-      :unconvertible_records(count) => "{count.with_noun("record", "records")} can't be converted"
-      :unconverted_records(count) => "{count.with_noun("record", "records")} left to convert"
-      :old_fields_remain(count) => "{count.with_noun("record", "records")} left with old fields"
-      :no_records_counted => "no records were counted, and the store wasn't said to be empty"
-      :nothing_earlier => "no phase is earlier than original"
-      :wrong_number_seen(seen, total) => "the count saw {seen}, but the total is {total}"
-      :unrestorable_records(count) => "{count.with_noun("record", "records")} can't be restored"
-      :unrestored_records(count) => "{count.with_noun("record", "records")} left to restore"
-      :records_would_lose_data(count) => "{count.with_noun("record", "records")} would lose data"
-      :new_fields_remain(count) => "{count.with_noun("record", "records")} left with new fields"
-    }
-  }
-}
-
 // Says whether to go on from this phase. `running` has the phase of each live copy of the service,
 // including its background jobs, or the phase that a stopped service will start in. Counts are only
 // needed where the answer depends on them. With `skip_ahead`, it passes over backfill or remove_old
@@ -112,18 +70,11 @@ pub fn Phase.check_advance(
   }
 
   next = @next() else return :wait(:already_finished)
-
-  // A lookup of the copies that fails gives an empty list too.
-  if running.is_empty() { return :wait(:no_copy_listed) }
-
-  // Only neighbors can read each other's records, so no copy may be left two phases behind.
-  if running.first_where(other => other != self) is some(misplaced) {
-    return :wait(:copy_in_other_phase(misplaced))
+  if objection_to_copies(running, earliest: self, latest: self) is some(reason) {
+    return :wait(reason)
   }
 
-  // Writing both forms refuses a record that can't be converted, so those have to be corrected
-  // before they'd fail a user's save.
-  if next == :write_both or next.reads == :new_form {
+  if self is :add_new | :backfill | :switch_reads | :stop_old_writes | :remove_old {
     taken = counts else return :wait(:needs_counts)
     if taken.objection(self, next, is_store_empty) is some(reason) { return :wait(reason) }
   }
@@ -145,15 +96,18 @@ table Phase.skips_to(self) -> Phase? {
 }
 
 fn Counts.objection(self, phase: Phase, next: Phase, is_store_empty: Bool) -> Reason? {
+  objection_to_counts(phase, @phase, @total, is_store_empty, @objection_to_numbers(next))
+}
+
+fn Counts.objection_to_numbers(self, next: Phase) -> Reason? {
   counted = @unconvertible + @unconverted + @both_forms + @new_only
-  if @phase != phase { return :counted_in_other_phase(@phase) }
   if counted != @total { return :miscounted(counted, @total) }
+
+  // Writing both forms refuses a record that can't be converted, so those have to be corrected
+  // before they'd fail a user's save.
   if @unconvertible > 0 { return :unconvertible_records(@unconvertible) }
   if next.reads == :new_form and @unconverted > 0 { return :unconverted_records(@unconverted) }
   if next == :finished and @both_forms > 0 { return :old_fields_remain(@both_forms) }
-
-  // A query that fails gives an empty list too.
-  if @total == 0 and not is_store_empty { return :no_records_counted }
   none
 }
 
