@@ -24,50 +24,27 @@ pub fn Phase.check_advance(
   skip_ahead: Bool = false,
   is_store_empty: Bool = false,
 ) -> Decision {
-  spec is_deployed = running.has(self) and every other in running { other == self }
+  spec is_deployed = running.size > 0 and every other in running { other == self }
   spec is_believed = counts is some(given) and (given.total > 0 or is_store_empty)
-  spec should_skip = skip_ahead
-    and is_believed
-    and counts is some(given)
-    and given.show_all_converted(self)
-    and (self == :write_both or (self == :stop_old_writes and given.both_forms == 0))
+  spec all_convertible = is_believed and counts is some(given) and given.show_all_convertible(self)
+  spec all_converted = is_believed and counts is some(given) and given.show_all_converted(self)
+  spec all_stripped = all_converted and counts is some(given) and given.both_forms == 0
+  spec may_skip =
+    (self == :write_both and all_converted) or (self == :stop_old_writes and all_stripped)
 
+  // These two settle the answer, apart from the reason for a wait.
   claim if result is :advance(to) {
-    Int(to) == Int(self) + (if should_skip { 2 } else { 1 }) and is_deployed
+    Int(to) == Int(self) + if skip_ahead and may_skip { 2 } else { 1 }
   }
 
-  // Double writing doesn't start until every record is counted as one that can be converted.
-  claim if result is :advance(:write_both) {
-    counts is some(given) and given.show_all_convertible(self)
-  }
-
-  // Reads don't switch, and nothing later happens, until every record is counted as converted.
-  claim if result is :advance(to) and Int(to) >= Int(Phase.switch_reads) {
-    counts is some(given) and given.show_all_converted(self)
-  }
-
-  claim if result is :advance(:finished) { counts is some(given) and given.both_forms == 0 }
-
-  // No answer rests on having seen nothing, unless the caller says that there's nothing to see.
-  claim if result is :advance(to) and to is not :add_new | :backfill { is_believed }
-
-  // A store that's ready is never held up.
-  claim if counts is some(given) and given.show_all_converted(self) and self != :finished {
-    if is_deployed and is_believed and (self != :remove_old or given.both_forms == 0) {
-      result is :advance(_)
-    }
-  }
-
-  // The steps before backfill don't wait for records to be converted, since nothing does that yet.
-  claim if is_deployed {
-    if self is :original | :write_both
-        or (self == :add_new
-          and is_believed
-          and counts is some(given)
-          and given.show_all_convertible(self)) {
-      result is :advance(_)
-    }
-  }
+  claim (result is :advance(_))
+    == (is_deployed and match self {
+      :original | :write_both => true
+      :add_new => all_convertible
+      :backfill | :switch_reads | :stop_old_writes => all_converted
+      :remove_old => all_stripped
+      :finished => false
+    })
 
   next = @next() else return :wait(:already_finished)
   if objection_to_copies(running, earliest: self, latest: self) is some(reason) {

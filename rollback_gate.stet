@@ -27,29 +27,24 @@ pub fn Phase.check_rollback(
   spec are_copies_near = running.size > 0
     and every other in running { 0 <= Int(self) - Int(other) <= 1 }
 
+  spec is_believed = counts is some(given) and (given.total > 0 or is_store_empty)
+  spec all_seen =
+    is_believed and counts is some(given) and given.phase == self and given.seen == given.total
+
+  // These two settle the answer, apart from the reason for a wait.
   claim if result is :go_back(to) { Int(to) == Int(self) - 1 }
   claim (result is :go_back(_))
     == (are_copies_near and match self {
       :original => false
       :finished | :remove_old | :backfill => true
-      :stop_old_writes =>
-        counts is some(given) and given.are_whole(self, is_store_empty) and given.unrestorable == 0
-      :switch_reads => counts is some(given)
-        and given.are_whole(self, is_store_empty)
+      :stop_old_writes => all_seen and counts is some(given) and given.unrestorable == 0
+      :switch_reads => all_seen
+        and counts is some(given)
         and given.unrestorable == 0
         and given.needs_restoring == 0
-      :write_both => counts is some(given)
-        and given.are_whole(self, is_store_empty)
-        and given.would_lose_data == 0
-      :add_new => counts is some(given)
-        and given.are_whole(self, is_store_empty)
-        and given.has_new_fields == 0
+      :write_both => all_seen and counts is some(given) and given.would_lose_data == 0
+      :add_new => all_seen and counts is some(given) and given.has_new_fields == 0
     })
-
-  // No answer rests on having seen nothing, unless the caller says that there's nothing to see.
-  claim if result is :go_back(_) and self is not :finished | :remove_old | :backfill {
-    counts is some(given) and (given.seen > 0 or is_store_empty)
-  }
 
   previous = @previous() else return :wait(:nothing_earlier)
   if objection_to_copies(running, earliest: previous, latest: self) is some(reason) {
@@ -86,6 +81,8 @@ fn RollbackCounts.objection_to_numbers(self, phase: Phase) -> Reason? {
   none
 }
 
+// The counts saw every record and, if there were none, the store is said to be empty. The claims
+// above keep those two apart. This stays only because an importer's claims may use it.
 pub spec fn RollbackCounts.are_whole(self, phase: Phase, is_store_empty: Bool) -> Bool {
   @phase == phase and @seen == @total and (@total > 0 or is_store_empty)
 }
