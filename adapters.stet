@@ -88,6 +88,14 @@ fn Plan.refuse_other_form(self, form: Form, record: Record) fails RecordError {
 // Refuses values that a neighbor which writes both forms couldn't save again.
 fn Plan.refuse_bad_values(self, form: Form, record: Record, replacing: read Record?)
     fails RecordError {
+  claim fails == any change in @changes { change.brings_in_bad_values(form, record, replacing) }
+  claim if fails {
+    fails :unconvertible(_) and any change in @changes {
+      change.counterpart(form, record, replacing) returns _
+        and change.counterpart(form, record, replacing) is none
+    }
+  }
+
   for change in @changes {
     if change.brings_in_bad_values(form, record, replacing) {
       fail :unconvertible(change.naming_fields(form))
@@ -100,10 +108,12 @@ fn Plan.in_both_forms(self, form: Form, record: Record, replacing: read Record?)
     fails RecordError {
   proved require every name, _ in record { not @has_field(form.other(), name) }
 
-  claim if any change in @changes { change.counterpart(form, record, replacing) is none } {
-    fails :unconvertible(_)
-  } else {
-    succeeds
+  claim fails == any change in @changes { change.counterpart(form, record, replacing) is none }
+  claim if fails {
+    fails :unconvertible(_) and any change in @changes {
+      change.counterpart(form, record, replacing) returns _
+        and change.counterpart(form, record, replacing) is none
+    }
   }
 
   claim if succeeds {

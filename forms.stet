@@ -55,6 +55,8 @@ internal spec fn Plan.is_readable(self, phase: Phase, stored: Record) -> Bool {
 
 // Call this before working that form out from the other, which would erase an only copy in it.
 fn Plan.refuse_only_copy(self, form: Form, stored: Record) fails RecordError {
+  claim fails == @has_only_copy(form, stored)
+
   if @only_copy(form, stored) is some(names) {
     fail if form == :new_form { :only_in_new_form(names) } else { :only_in_old_form(names) }
   }

@@ -120,6 +120,19 @@ pub fn no_save_brings_in_what_stops_a_neighbor(
   }
 
   prove if not writer.writes_both { identical(stored, record) }
+
+  // A save of one form stores a bad value only if it found it there.
+  prove every change in plan.changes {
+    if writer is :add_new | :stop_old_writes
+        and change.counterpart(writer.reads, stored, none) returns none {
+      replacing is some(before)
+        and values_of(record, change.fields(writer.reads))
+          == values_of(before, change.fields(writer.reads))
+        and change.counterpart(writer.reads, before, none) returns _
+        and change.counterpart(writer.reads, before, none) is none
+    }
+  }
+
   save_again(plan, neighbor, stored)
 }
 

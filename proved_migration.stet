@@ -60,5 +60,12 @@ pub fn a_repair_keeps_the_new_form(plan: Plan, phase: Phase, stored: Record) -> 
   }
 
   answer = plan.repair(phase, stored) catch _ { none }
-  plan.read(phase, try answer)
+  repaired = try answer
+
+  // A save of both forms leaves them agreeing, and any other here stores no old field.
+  prove if phase.writes_both {
+    every change in plan.changes { change.forms_agree(repaired) }
+  }
+
+  plan.read(phase, repaired)
 }
