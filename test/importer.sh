@@ -17,10 +17,19 @@ for file in src/demo/* src/tests/*; do
   mv "$work/edited" "$file"
 done
 
-awk '/^```stet/ { file = "src/readme_" ++count ".stet"; next } /^```/ { file = "" } file { print >file }' \
-  "$package/README.md"
+# Each example in README.md is followed by a block of what it prints.
+awk '
+  /^```stet/ { file = "src/readme_" ++count ".stet"; next }
+  /^```text/ { file = "src/readme_" count ".txt"; next }
+  /^```/ { file = "" }
+  file { print >file }
+' "$package/README.md"
 
-for example in src/readme_*.stet; do stet run "$example" >/dev/null; done
+for example in src/readme_*.stet; do
+  stet run "$example" >"$work/printed"
+  diff "${example%.stet}.txt" "$work/printed"
+done
+
 stet test src/demo
 stet test src/tests
 
