@@ -234,11 +234,13 @@ Going back still visits a phase that was skipped. The rollback gate won't take b
 
 ## Limits
 - **A copy that's too far behind can erase data.** After a restart from an old image, it may meet a record with an only copy in the new form. `write_both` and `backfill` load it without those values, and refuse to save over it. But saves in `original` and `add_new` discard the whole new form, with no error, since there it may be a leftover.
-- **A merge can move old values to the wrong fields,** even before the point of no return. Once new code edits the merged text, old code still has all of it, but it's cut at its first separators. If street "Flat 2, High St" and town "Ely" are merged with ", ", and the address is changed to "Flat 2, High St, Rye", old code sees street "Flat 2" and town "High St, Rye".
-- **Old values that were erased can only be worked out again from the new ones.** Saves erase them from `stop_old_writes` on, and so does `migrate` in `remove_old`. A zip "02134" that became the number 2134 comes back as "2134", a merged text is cut at its first separators, and a dropped field comes back as its filler, or not at all. No count or `fields_at_stake` shows that loss, since new code would get the same values again.
-- **Once reads have switched, a record with no old fields counts as converted,** even if it lacks an added field.
-- **Restoring gives a filler even to a record that never had the field.**
-- **With your own conversions, a save that erases one form may stop a neighboring phase from saving.** If `backward` can't take back a value that `forward` gave, then after a save in `stop_old_writes`, `switch_reads` can neither save nor restore that record.
+- **A merge can move old values to the wrong fields,** even before the point of no return. Once new code edits the merged text, old code still has all of it, but it's cut at its first separators. If street "Flat 2, High St" and town "Ely" are merged with ", ", and the address is changed to "Flat 2, High St, Rye", old code sees street "Flat 2" and town "High St, Rye". A missing part is enough: if given "Ada", no middle and family "King" are merged, and edited to "Ada Byron", old code sees middle "Byron" and no family. No field is at stake, and neither gate waits.
+- **Old values that were erased can only be worked out again from the new ones.** Saves erase them from `stop_old_writes` on, and so does `migrate` in `remove_old`. A zip "02134" that became the number 2134 comes back as "2134", a merged text is cut at its first separators, and a dropped field comes back as its filler, or not at all. Nothing reports that loss, not even the count or `rollback_steps`, since new code would get the same values again.
+- **Once reads have switched, a record with no old fields counts as converted,** and the gate advances past it. If an unlisted job creates one, it lacks an added field's initial value, and `switch_reads` refuses to save it until you set that. If such a job clears a record's last old field, new code goes on reading the stale new one.
+- **The gates can't tell that counts are out of date,** if they name the right phase. With counts from before you went on and came back, the rollback gate may let `add_new` erase a value. With counts taken while a last copy in `add_new` was still saving, a skip may name `switch_reads`, which can't read what that copy stored.
+- **Restoring gives a filler even to a record that never had the field.** The rollback gate waits for that, and afterward the filler can't be told from a real value.
+- **With your own conversions, a save that erases one form may stop a neighboring phase from saving.** If `backward` can't take back a value that `forward` gave, then after a save in `stop_old_writes`, `switch_reads` can neither save nor restore that record. Likewise, if `forward` refuses a value that `backward` gave, and you accept that loss, then after a save in `add_new`, `write_both` can't save the record.
+- **With `custom`, restoring may leave old fields missing.** If `forward` turns missing fields into the record's new values, it counts as restored already, and `backward` isn't asked to fill them in.
 
 ## What's proved, and what's only tested
 
