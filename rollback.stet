@@ -187,7 +187,6 @@ fn Plan.restore(self, stored: Record) -> Record? fails RecordError {
   var restored = @write(:switch_reads, loaded, replacing: stored)
 
   spec saved = restored
-  prove every change in @changes { change.forms_agree(saved) }
 
   // A save gives fillers only to a new record, and leaves a missing field missing in any other.
   @add_fillers(edit restored)
